@@ -1,0 +1,101 @@
+// Scales a picture's keys into touch regions.
+import ./picture { Picture }
+
+pub type Pixels = Int where it >= 1
+
+pub data ScreenSize { width: Pixels, height: Pixels }
+
+// `x` and `y` are the top left pixel.
+pub data Region { x: Int, y: Int, width: Int, height: Int }
+
+// At the requested size, the key at this index would get no pixels.
+pub data TooSmall { key: Size }
+
+pub spec fn fits(region: Region, size: ScreenSize) -> Bool {
+  0 <= region.x < region.x + region.width <= size.width
+    and 0 <= region.y < region.y + region.height <= size.height
+}
+
+pub spec fn are_apart(a: Region, b: Region) -> Bool {
+  a.x + a.width <= b.x or b.x + b.width <= a.x or a.y + a.height <= b.y or b.y + b.height <= a.y
+}
+
+// Returns a region for each key, in the picture's order. The picture is stretched to fill the size,
+// without any margin that's to the left of all its rows.
+pub fn scale(picture: Picture, size: ScreenSize) -> List<Region> {
+  claim if succeeds { result.size == picture.keys.size }
+  claim if succeeds {
+    every region in result { fits(region, size) }
+  }
+
+  claim if succeeds {
+    every j in 0..result.size {
+      every i in 0..j { are_apart(result[i], result[j]) }
+    }
+  }
+
+  // A pixel for each column and row of the picture is always enough.
+  claim if picture.rows <= size.height and picture.keys.all(key => key.slot.right <= size.width) {
+    succeeds
+  }
+
+  margin = picture.keys.map(key => key.slot.left).min() else return []
+  end = picture.keys.map(key => key.slot.right).max() else return []
+  columns = end - margin
+  var regions = List<Region>()
+  for index, key in picture.keys {
+    invariant regions.size == index
+    invariant every i in 0..index {
+      regions[i].x + regions[i].width
+          == exact_edge(picture.keys[i].slot.right - margin, columns, size.width)
+        and regions[i].y + regions[i].height
+          == exact_edge(picture.keys[i].slot.row + 1, picture.rows, size.height)
+    }
+
+    invariant every j in 0..index {
+      every i in 0..j { are_apart(regions[i], regions[j]) }
+    }
+
+    x = edge(key.slot.left - margin, columns, size.width)
+    right = edge(key.slot.right - margin, columns, size.width)
+    y = edge(key.slot.row, picture.rows, size.height)
+    bottom = edge(key.slot.row + 1, picture.rows, size.height)
+    if x == right or y == bottom { fail TooSmall { key: index } }
+
+    // Each earlier key ends to the left of this one, or above it.
+    prove every i in 0..index {
+      regions[i].x + regions[i].width <= x or regions[i].y + regions[i].height <= y
+    } by {
+      edges_keep_order(
+        picture.keys[i].slot.right - margin,
+        key.slot.left - margin,
+        columns,
+        size.width,
+      )
+      edges_keep_order(picture.keys[i].slot.row + 1, key.slot.row, picture.rows, size.height)
+    }
+
+    regions.push(Region { x, y, width: right - x, height: bottom - y })
+  }
+
+  regions
+}
+
+// Returns the pixel at which a column or a row begins. Edges are rounded, and not widths, so that
+// keys that touch in the picture share an edge, and rounding errors don't add up along a row.
+fn edge(cell: Int, cells: Int, pixels: Pixels) -> Int {
+  require 0 <= cell <= cells, cells >= 1
+  claim result == exact_edge(cell, cells, pixels)
+
+  pixels.mul_div(cell, cells, :floor) else never
+}
+
+spec fn exact_edge(cell: Int, cells: Int, pixels: Int) -> Int {
+  if cells < 1 { 0 } else { pixels * cell / cells }
+}
+
+proof fn edges_keep_order(a: Int, b: Int, cells: Int, pixels: Int) {
+  claim if 0 <= a <= b and pixels >= 0 {
+    exact_edge(a, cells, pixels) <= exact_edge(b, cells, pixels)
+  }
+}
