@@ -1,0 +1,151 @@
+// A keyboard's layers and what their keys do. A layer is known by its index, and so is a key. A
+// *tap* is the index of the key that was touched, which is the same position on every layer.
+
+pub const main_layer = 0
+
+pub type Action =
+  | blank
+  | types(Text)
+  | opens(Size)
+  | sends(Text)  // a command for the tablet, such as backspace
+
+pub data Key { label: Text, action: Action }
+
+// `after_typing` is the layer that's shown once a key has typed something. It's usually this one.
+pub data Layer { name: Text, keys: List<Key>, after_typing: Size }
+
+pub type Keyboard { pub readonly layers: List<Layer> }
+  claim are_linked(@layers)
+  claim every layer in 0..@layers.size { has_way_back(@layers, layer) }
+
+pub data NoWayBack { layers: List<Size> }
+
+// The layer that's shown after these taps.
+pub spec fn layer_after(layers: [Layer], from: Int, taps: [Int]) -> Int {
+  tap = taps.first() else return from
+  layer = layers.get(from) else return from
+  key = layer.keys.get(tap) else return from
+  match key.action {
+    :types(_) => layer_after(layers, layer.after_typing, taps[1..])
+    :opens(next) => layer_after(layers, next, taps[1..])
+    :blank | :sends(_) => layer_after(layers, from, taps[1..])
+  }
+}
+
+// Taps, with no limit on how many.
+pub spec data Route { taps: List<Int> }
+
+pub spec fn has_way_back(layers: [Layer], from: Int) -> Bool {
+  any route: Route { layer_after(layers, from, route.taps) == main_layer }
+}
+
+// There's a main layer, and every key leads to a layer that exists.
+pub fn are_linked(layers: [Layer]) -> Bool {
+  layers.size > 0 and layers.all(layer => {
+    layer.after_typing < layers.size
+      and layer.keys.all(key => if key.action is :opens(next) { next < layers.size } else { true })
+  })
+}
+
+pub fn Keyboard.new(take layers: List<Layer>) -> Keyboard {
+  require are_linked(layers)
+  claim succeeds == every layer in 0..(old layers).size { has_way_back(old layers, layer) }
+  claim if succeeds { result.layers == old layers }
+
+  can_return = layers_that_return(layers)
+  var stranded = List<Size>()
+  for layer, returns in can_return {
+    if not returns { stranded.push(layer) }
+  }
+
+  if not stranded.is_empty() { fail NoWayBack { layers: stranded } }
+  Keyboard { layers }
+}
+
+// The layer that's shown after a tap on this key.
+fn next_layer(layers: [Layer], from: Size, key: Key) -> Size {
+  match key.action {
+    :types(_) => layers[from].after_typing
+    :opens(next) => next
+    :blank | :sends(_) => from
+  }
+}
+
+// Works backward from the main layer, until no more layers have a key that leads to a marked one.
+fn layers_that_return(layers: [Layer]) -> List<Bool> {
+  require are_linked(layers)
+  claim result.size == layers.size
+  claim every layer in 0..layers.size { result[layer] == has_way_back(layers, layer) }
+
+  var marked = List.filled(layers.size, false)
+  marked[main_layer] = true
+  proof leads_back(layers, main_layer, Route { taps: [] })
+  loop {
+    invariant marked.size == layers.size and marked[main_layer]
+    invariant every layer in 0..layers.size {
+      if marked[layer] { has_way_back(layers, layer) }
+    }
+
+    var is_settled = true
+    for from, layer in layers {
+      invariant marked.size == layers.size and marked[main_layer]
+      invariant every each in 0..layers.size {
+        if marked[each] { has_way_back(layers, each) }
+      }
+
+      invariant if is_settled {
+        every each in 0..from { stays_unmarked(layers, marked, each) }
+      }
+
+      if marked[from] { continue }
+      tap = layer.keys.find_where(key => marked[next_layer(layers, from, key)]) else continue
+      proof one_tap_further(layers, from, tap)
+      marked[from] = true
+      is_settled = false
+    }
+
+    if is_settled {
+      prove every layer in 0..layers.size {
+        every route: Route {
+          marked[layer] or layer_after(layers, layer, route.taps) != main_layer
+        }
+      } by {
+        never_gets_marked(layers, marked, layer, route.taps)
+      }
+
+      return marked
+    }
+  }
+}
+
+// If this layer is unmarked, so is every layer that its keys lead to.
+spec fn stays_unmarked(layers: [Layer], marked: [Bool], from: Int) -> Bool {
+  marked[from] or every key in layers[from].keys { not marked[next_layer(layers, from, key)] }
+}
+
+proof fn one_tap_further(layers: [Layer], from: Size, tap: Size) {
+  require from < layers.size, tap < layers[from].keys.size
+  require has_way_back(layers, next_layer(layers, from, layers[from].keys[tap]))
+  claim has_way_back(layers, from)
+
+  next = next_layer(layers, from, layers[from].keys[tap])
+  prove every route: Route {
+    if layer_after(layers, next, route.taps) == main_layer { has_way_back(layers, from) }
+  } by {
+    leads_back(layers, from, Route { taps: [tap] + route.taps })
+  }
+}
+
+proof fn leads_back(layers: [Layer], from: Int, route: Route) {
+  require layer_after(layers, from, route.taps) == main_layer
+  claim has_way_back(layers, from)
+}
+
+proof fn never_gets_marked(layers: [Layer], marked: [Bool], from: Int, taps: [Int]) {
+  require are_linked(layers),
+    marked.size == layers.size,
+    marked[main_layer],
+    0 <= from < layers.size
+  require every layer in 0..layers.size { stays_unmarked(layers, marked, layer) }
+  claim marked[from] or layer_after(layers, from, taps) != main_layer
+}

@@ -1,0 +1,22 @@
+fn layer_with(take actions: List<Action>, after_typing: Size) -> Layer {
+  Layer { name: "", keys: actions.map(action => Key { label: "", action }), after_typing }
+}
+
+test "a way back may pass through other layers" {
+  layers = [layer_with([:opens(1)], 0), layer_with([:opens(2)], 1), layer_with([:opens(0)], 2)]
+  expect Keyboard.new(layers).layers == layers
+}
+
+test "typing is a way back from a layer that returns by itself" {
+  main = layer_with([:opens(1)], 0)
+  expect Keyboard.new([main, layer_with([:types("A")], 0)]).layers.size == 2
+  expect Keyboard.new([main, layer_with([:types("A")], 1)]) fails NoWayBack { layers: [1] }
+  expect Keyboard.new([main, layer_with([:blank, :sends("enter")], 0)]) fails NoWayBack {
+    layers: [1],
+  }
+}
+
+test "layers that only lead to each other are rejected, even if nothing opens them" {
+  layers = [layer_with([:types("a")], 0), layer_with([:opens(2)], 1), layer_with([:opens(1)], 2)]
+  expect Keyboard.new(layers) fails NoWayBack { layers: [1, 2] }
+}
