@@ -1,0 +1,140 @@
+// Reads a drawing, and matches the keys of its pictures by position. README.md has the format.
+import unicode
+import ./keyboard { Action, Key, Keyboard, Layer }
+import ./picture { DrawnKey, Picture }
+
+// `picture` is the main layer's. It says where the keys of every layer are.
+pub data Drawing { picture: Picture, keyboard: Keyboard }
+
+// Why a drawing can't be used. Lines and columns count from 1.
+pub data Rejection { line: Int, column: Int? = none, message: Text }
+
+// A layer as it's written, before the names in it are looked up.
+data Section {
+  name: Text,
+  line: Int,
+  returns_to: Text,
+  picture: Picture = Picture.new(),
+  row_lines: List<Int> = [],
+}
+
+type Draft { sections: List<Section> = [], layer_indexes: Map<Text, Size> = Map() }
+
+pub fn read(text: Str) -> Drawing {
+  claim if succeeds {
+    every layer in result.keyboard.layers { layer.keys.size == result.picture.keys.size }
+  }
+
+  var draft = Draft {}
+  for index, line in text.lines() { draft.add_line(line, index + 1) }
+  main = draft.sections.first() else fail Rejection { line: 1, message: "there are no layers" }
+  var layers = List<Layer>()
+  for section in draft.sections {
+    check_lines_up(section, main)
+    layers.push(draft.layer_of(section))
+  }
+
+  keyboard = Keyboard.new(layers) catch stranded { fail draft.no_way_back(stranded.layers) }
+  Drawing { picture: main.picture, keyboard }
+}
+
+fn Draft.add_line(edit self, text: Str, line: Int) {
+  content = text.trim()
+  if content.is_empty() or content.starts_with("#") { return }
+  if text.char_list().first_where(c => c.is_unsafe_to_print()) is some(c) {
+    what = if c == '\t' { "a tab" } else { "the control character U+{Int(c).hex(4).upper_ascii()}" }
+    fail Rejection { line, message: "this line has {what}, which a drawing can't hold" }
+  }
+
+  if content.starts_with("[") { return @add_row(text, line) }
+  match unicode.nfc(content).words().list() {
+    ["layer", name] => @add_section(Section { name, line, returns_to: name })
+    ["layer", name, "returns", "to", other] =>
+      @add_section(Section { name, line, returns_to: other })
+    else => fail Rejection {
+      line,
+      message: "expected a row of keys, `layer NAME` or `layer NAME returns to LAYER`",
+    }
+  }
+}
+
+fn Draft.add_section(edit self, take section: Section) {
+  if @layer_indexes.has(section.name) {
+    fail Rejection { line: section.line, message: "there's already a layer called {section.name}" }
+  }
+
+  @layer_indexes[section.name] = @sections.size
+  @sections.push(section)
+}
+
+fn Draft.add_row(edit self, text: Str, line: Int) {
+  edit section = @sections.last()
+    else fail Rejection { line, message: "a picture needs a `layer NAME` line above it" }
+  section.picture.add_row(text) catch bad {
+    fail Rejection { line, column: bad.column + 1, message: bad.problem.message }
+  }
+
+  section.row_lines.push(line)
+}
+
+fn Section.rejection_at(self, key: DrawnKey, take message: Text) -> Rejection {
+  Rejection { line: @row_lines[key.slot.row], column: key.slot.left + 1, message }
+}
+
+// Fails unless the section has a key wherever the main picture has one, and nowhere else.
+fn check_lines_up(section: Section, main: Section) {
+  claim if succeeds { section.picture.keys.size == main.picture.keys.size }
+  claim if succeeds {
+    every at, key in section.picture.keys { key.slot == main.picture.keys[at].slot }
+  }
+
+  keys = section.picture.keys
+  if keys.is_empty() {
+    fail Rejection { line: section.line, message: "layer {section.name} has no picture" }
+  }
+
+  for at, key in keys {
+    if main.picture.keys.get(at)?.slot == key.slot { continue }
+    if main.picture.keys.any(other => other.slot == key.slot) {
+      fail missing_key(section, main, at)
+    }
+
+    fail section.rejection_at(key, "[{key.label}] doesn't line up with a key of layer {main.name}")
+  }
+
+  if keys.size < main.picture.keys.size { fail missing_key(section, main, keys.size) }
+}
+
+fn missing_key(section: Section, main: Section, at: Size) -> Rejection {
+  key = main.picture.keys[at]
+  message = "layer {section.name} has no key where layer {main.name} has [{key.label}]"
+  if key.slot.row < section.picture.rows { return section.rejection_at(key, message) }
+  Rejection { line: section.line, message }
+}
+
+fn Draft.layer_of(self, section: Section) -> Layer {
+  after_typing = @find_layer(section.returns_to, section.line)
+  keys = section.picture.keys.map(key => Key { label: key.label, action: action_of(section, key) })
+  Layer { name: section.name, keys, after_typing }
+}
+
+fn action_of(section: Section, key: DrawnKey) -> Action {
+  match unicode.grapheme_count(key.label) {
+    0 => :blank
+    1 => :types(key.label)
+    else => fail section.rejection_at(key, "[{key.label}] isn't one character")
+  }
+}
+
+fn Draft.find_layer(self, name: Str, line: Int) -> Size {
+  @layer_indexes.get(name) else fail Rejection { line, message: "there's no layer called {name}" }
+}
+
+fn Draft.no_way_back(self, stranded: [Size]) -> Rejection {
+  names = stranded.map(layer => copy @sections[layer].name).join(", ")
+  subject = if stranded.size == 1 { "layer {names} has" } else { "layers {names} have" }
+  Rejection {
+    line: @sections[stranded[0]].line,
+    message: "{subject} no way back to layer {@sections[keyboard.main_layer].name}",
+  }
+}

@@ -1,0 +1,60 @@
+// Each layer's actions, for a drawing whose lines are separated by slashes.
+fn actions(lines: Str) -> List<List<Action>> {
+  read(lines.replace("/", "\n")).keyboard.layers
+    .map(layer => layer.keys.map(key => copy key.action))
+}
+
+fn rejection(lines: Str) -> Text {
+  _ = actions(lines) catch e {
+    place = if e.column is some(column) { "{e.line}:{column}" } else { "{e.line}" }
+    return "{place}: {e.message}"
+  }
+
+  "accepted"
+}
+
+test "keys are matched across pictures by position" {
+  expect actions("layer main/[a][ b ]/ [c]/layer up returns to main/[A][B  ]/ [ ]")
+    == [[:types("a"), :types("b"), :types("c")], [:types("A"), :types("B"), :blank]]
+}
+
+test "a layer stays after typing, unless it returns to another" {
+  layers =
+    read("layer main\n[a]\nlayer x returns to y\n[x]\nlayer y returns to main\n[y]").keyboard.layers
+  expect layers.map(layer => Int(layer.after_typing)) == [0, 2, 0]
+}
+
+test "comments, blank lines, CR LF and a byte order mark are ignored" {
+  expect actions("\u{feff}# One\ttwo\r//layer main\r/[a]\r/  \r/ # three/[#]")
+    == [[:types("a"), :types("#")]]
+}
+
+test "a picture that doesn't line up with the main one is rejected" {
+  start = "layer main/[a][b]/ [c]/layer up returns to main"
+  expect rejection("{start}/[A][B ]/ [C]") == "5:4: [B] doesn't line up with a key of layer main"
+  expect rejection("{start}/[A][B]/[C]") == "6:1: [C] doesn't line up with a key of layer main"
+  expect rejection("{start}/[A][B]/ [C][D]") == "6:5: [D] doesn't line up with a key of layer main"
+  expect rejection("{start}/[A]/ [C]") == "5:4: layer up has no key where layer main has [b]"
+  expect rejection("{start}/[A][B]") == "4: layer up has no key where layer main has [c]"
+  expect rejection(start) == "4: layer up has no picture"
+}
+
+test "layers with no way back are named" {
+  expect rejection("layer main/[a]/layer up/[A]") == "3: layer up has no way back to layer main"
+  expect rejection("layer abc/[a]/layer x returns to y/[x]/layer y/[y]")
+    == "3: layers x, y have no way back to layer abc"
+}
+
+test "other mistakes are reported at their line" {
+  expect rejection("# Nothing") == "1: there are no layers"
+  expect rejection("layer main") == "1: layer main has no picture"
+  expect rejection("[a]") == "1: a picture needs a `layer NAME` line above it"
+  expect rejection("layer main/[a]/layer main/[a]") == "3: there's already a layer called main"
+  expect rejection("layer main returns to up/[a]") == "1: there's no layer called up"
+  expect rejection("layer main/[a] b") == "2:5: only spaces can come between keys"
+  expect rejection("layer main/\t[a]") == "2: this line has a tab, which a drawing can't hold"
+  expect rejection("layer main/[\u{1b}]")
+    == "2: this line has the control character U+001B, which a drawing can't hold"
+  expect rejection("layer main/[a][shift]") == "2:4: [shift] isn't one character"
+  expect rejection("layer two words").starts_with("1: expected a row of keys")
+}
