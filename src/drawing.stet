@@ -9,6 +9,10 @@ pub data Drawing { picture: Picture, keyboard: Keyboard }
 // Why a drawing can't be used. Lines and columns count from 1.
 pub data Rejection { line: Int, column: Int? = none, message: Text }
 
+// What a `key` line says that a label means.
+type Meaning = types(Text) | opens(Text) | sends(Text)
+data Definition { line: Int, meaning: Meaning }
+
 // A layer as it's written, before the names in it are looked up.
 data Section {
   name: Text,
@@ -16,9 +20,15 @@ data Section {
   returns_to: Text,
   picture: Picture = Picture.new(),
   row_lines: List<Int> = [],
+  definitions: Map<Text, Definition> = Map(),
 }
 
-type Draft { sections: List<Section> = [], layer_indexes: Map<Text, Size> = Map() }
+type Draft {
+  // These come before the first layer, and apply to all.
+  definitions: Map<Text, Definition> = Map(),
+  sections: List<Section> = [],
+  layer_indexes: Map<Text, Size> = Map(),
+}
 
 pub fn read(text: Str) -> Drawing {
   claim if succeeds {
@@ -34,6 +44,7 @@ pub fn read(text: Str) -> Drawing {
     layers.push(draft.layer_of(section))
   }
 
+  draft.check_definitions_are_used()
   keyboard = Keyboard.new(layers) catch stranded { fail draft.no_way_back(stranded.layers) }
   Drawing { picture: main.picture, keyboard }
 }
@@ -48,12 +59,13 @@ fn Draft.add_line(edit self, text: Str, line: Int) {
 
   if content.starts_with("[") { return @add_row(text, line) }
   match unicode.nfc(content).words().list() {
+    ["key", ..] => @add_definition(content.trim_prefix("key").trim(), line)
     ["layer", name] => @add_section(Section { name, line, returns_to: name })
     ["layer", name, "returns", "to", other] =>
       @add_section(Section { name, line, returns_to: other })
     else => fail Rejection {
       line,
-      message: "expected a row of keys, `layer NAME` or `layer NAME returns to LAYER`",
+      message: "expected a row of keys, a `key` line, `layer NAME` or `layer NAME returns to LAYER`",
     }
   }
 }
@@ -75,6 +87,44 @@ fn Draft.add_row(edit self, text: Str, line: Int) {
   }
 
   section.row_lines.push(line)
+}
+
+fn Draft.add_definition(edit self, text: Str, line: Int) {
+  (label, meaning) = parse_definition(text) else fail Rejection {
+    line,
+    message: "expected `key [LABEL]`, and then `types \"TEXT\"`, `opens LAYER` or `sends COMMAND`",
+  }
+
+  edit definitions = if @sections.is_empty() {
+    @definitions
+  } else {
+    @sections[@sections.size - 1].definitions
+  }
+
+  if definitions.get(label) is some(earlier) {
+    fail Rejection { line, message: "[{label}] is already defined on line {earlier.line}" }
+  }
+
+  definitions[label] = Definition { line, meaning }
+}
+
+// Reads what follows the word `key`. Quoted text runs to the last quote, so it needs no escapes.
+fn parse_definition(text: Str) -> (Text, Meaning)? {
+  (inside, rest) = try picture.cut_key(text)
+  label = picture.label_of(inside)
+  if label.is_empty() { return none }
+
+  (verb, after_verb) = rest.trim().cut(' ')
+  operand = unicode.nfc((try after_verb).trim())
+  match verb {
+    "types" => {
+      typed = try (try operand.strip_prefix("\"")).strip_suffix("\"")
+      if typed.is_empty() { none } else { (label, :types(typed)) }
+    }
+    "opens" if not operand.has(' ') => (label, :opens(operand))
+    "sends" if not operand.has(' ') => (label, :sends(operand))
+    else => none
+  }
 }
 
 fn Section.rejection_at(self, key: DrawnKey, take message: Text) -> Rejection {
@@ -114,15 +164,47 @@ fn missing_key(section: Section, main: Section, at: Size) -> Rejection {
 
 fn Draft.layer_of(self, section: Section) -> Layer {
   after_typing = @find_layer(section.returns_to, section.line)
-  keys = section.picture.keys.map(key => Key { label: key.label, action: action_of(section, key) })
+  keys = section.picture.keys.map(key => Key { label: key.label, action: @action_of(section, key) })
   Layer { name: section.name, keys, after_typing }
 }
 
-fn action_of(section: Section, key: DrawnKey) -> Action {
+fn Draft.action_of(self, section: Section, key: DrawnKey) -> Action {
+  if (section.definitions.get(key.label) else @definitions.get(key.label)) is some(definition) {
+    return match definition.meaning {
+      :types(text) => :types(text)
+      :opens(name) => :opens(@find_layer(name, definition.line))
+      :sends(command) => :sends(command)
+    }
+  }
+
   match unicode.grapheme_count(key.label) {
     0 => :blank
     1 => :types(key.label)
-    else => fail section.rejection_at(key, "[{key.label}] isn't one character")
+    else =>
+      fail section.rejection_at(key, "[{key.label}] isn't one character, so it needs a `key` line")
+  }
+}
+
+// A `key` line that no key uses is probably misspelled, or under the wrong layer. The key that it
+// was meant for would then quietly type its own label.
+fn Draft.check_definitions_are_used(self) {
+  var left_to_shared = Set<Text>()
+  for section in @sections {
+    labels = Set.of(section.picture.keys.map(key => copy key.label))
+    check_used(section.definitions, labels)
+    for label in labels {
+      if not section.definitions.has(label) { left_to_shared.add(label) }
+    }
+  }
+
+  check_used(@definitions, left_to_shared)
+}
+
+fn check_used(definitions: Map<Text, Definition>, labels: Set<Text>) {
+  for label, definition in definitions {
+    if not labels.has(label) {
+      fail Rejection { line: definition.line, message: "no key uses this definition of [{label}]" }
+    }
   }
 }
 

@@ -55,6 +55,56 @@ test "other mistakes are reported at their line" {
   expect rejection("layer main/\t[a]") == "2: this line has a tab, which a drawing can't hold"
   expect rejection("layer main/[\u{1b}]")
     == "2: this line has the control character U+001B, which a drawing can't hold"
-  expect rejection("layer main/[a][shift]") == "2:4: [shift] isn't one character"
+  expect rejection("layer main/[a][shift]")
+    == "2:4: [shift] isn't one character, so it needs a `key` line"
   expect rejection("layer two words").starts_with("1: expected a row of keys")
+}
+
+test "a key line gives a label its meaning" {
+  expect actions(
+    `key [a b] types " "/key [ ] ] types """/key [⌫] sends backspace/layer main/[a b][]][⌫]`
+  ) == [[:types(" "), :types("\""), :sends("backspace")]]
+  expect actions("key [e\u{301}] types \"e\u{301}s\"/layer main/[é]") == [[:types("és")]]
+}
+
+test "a key line under a layer applies to that layer alone" {
+  expect actions(
+    "key [^] opens up/layer main/[^][x]/layer up/[^][x]/key [^] opens main/key [x] opens up"
+  ) == [[:opens(1), :types("x")], [:opens(0), :opens(1)]]
+}
+
+test "a key line that's wrong or unused is rejected" {
+  expect rejection("key [a] opens up/layer main/[a]") == "1: there's no layer called up"
+  expect rejection("key [a] sends x/key [a] sends y") == "2: [a] is already defined on line 1"
+  expect rejection("key [b] sends x/layer main/[a]") == "1: no key uses this definition of [b]"
+  expect rejection("key [a] sends x/layer main/[a]/key [a] sends y")
+    == "1: no key uses this definition of [a]"
+  expect rejection("layer main/[a]/key [^] opens main/layer up/[^]")
+    == "3: no key uses this definition of [^]"
+}
+
+test "a malformed key line is rejected" {
+  rest = each(
+    "",
+    "a opens b",
+    "[] opens b",
+    "[a]",
+    "[a] opens",
+    "[a] opens b c",
+    "[a] sends b c",
+    "[a] does b",
+    "[a] types b",
+    `[a] types ""`,
+    `[a] types "`,
+    `[a] types "b" c`,
+  )
+  expect rejection("key {rest}").starts_with("1: expected `key [LABEL]`")
+}
+
+// Changes one byte of a valid drawing, or cuts it off there.
+test "a damaged drawing is read or rejected, without a panic" (position: u8, new_byte: u8?) {
+  var input = copy `key [⇧] opens up/key [sp] types " "/layer main/[a][⇧]/ [sp]/layer up returns to main/key [x] sends y/[A][x]/ [ ]]`.bytes
+  index = Int(position) % input.size
+  if new_byte is some(byte) { input[index] = byte } else { input.truncate(index) }
+  _ = rejection(input.utf8_lossy())
 }
