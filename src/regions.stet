@@ -5,6 +5,21 @@ pub type Pixels = Int where it >= 1
 
 pub data ScreenSize { width: Pixels, height: Pixels }
 
+pub ScreenSize is Shown {
+  fn text(self) -> Text { "{@width}x{@height}" }
+}
+
+pub ScreenSize is FromText {
+  misfit = "must be a width and a height in pixels, such as 1024x320"
+
+  fn read(text: Str) -> ScreenSize? {
+    (width, height) = text.cut('x')
+    ScreenSize { width: try parse_pixels(width), height: try parse_pixels(try height) }
+  }
+}
+
+fn parse_pixels(digits: Str) -> Pixels? { Pixels.of(try digits.parse_digits(10)) }
+
 // `x` and `y` are the top left pixel.
 pub data Region { x: Int, y: Int, width: Int, height: Int }
 
