@@ -62,6 +62,18 @@ pub fn Keyboard.new(take layers: List<Layer>) -> Keyboard {
   Keyboard { layers }
 }
 
+// For each layer, whether any taps lead to it from the main one.
+pub fn Keyboard.reachable_layers(self) -> List<Bool> {
+  var reached = List.filled(@layers.size, false), waiting: List<Size> = [main_layer]
+  while waiting.pop() is some(from) {
+    if reached[from] { continue }
+    reached[from] = true
+    for key in @layers[from].keys { waiting.push(next_layer(@layers, from, key)) }
+  }
+
+  reached
+}
+
 // The layer that's shown after a tap on this key.
 fn next_layer(layers: [Layer], from: Size, key: Key) -> Size {
   match key.action {

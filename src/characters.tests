@@ -1,0 +1,36 @@
+import ./drawing
+
+// The drawing's lines are separated by slashes.
+fn characters_of(lines: Str) -> Characters {
+  Characters.of(drawing.read(lines.replace("/", "\n")).keyboard)
+}
+
+test "a character is reached by following layer switches" {
+  lines = "key [1] opens one/key [2] opens two/layer main/[a][1]/layer one returns to main/[b][2]/layer two returns to main/[c][a]"
+  expect characters_of(lines).reach.into_list()
+    == [("a", :taps([0])), ("b", :taps([1, 0])), ("c", :taps([1, 1, 0]))]
+}
+
+test "a layer that nothing opens provides no characters" {
+  characters = characters_of("layer main/[a][b]/layer greek returns to main/[Ω][a]")
+  expect characters.reach["Ω"] == :unreachable
+  expect characters.missing_from("aΩb") == ["Ω"]
+}
+
+test "a character that can only follow another isn't missing" {
+  characters = characters_of("layer first returns to rest/[A]/layer rest returns to first/[a]")
+  expect characters.reach["a"] == :after_other_text
+  expect characters.missing_from("Aañ") == ["ñ"]
+}
+
+test "missing characters are whole, and listed once" {
+  characters = characters_of("layer main/[x][é][👍]")
+  expect characters.missing_from("èxéè👍🏽x\u{301}") == ["è", "👍🏽", "x\u{301}"]
+  expect characters_of("layer main/[x][\u{301}]").missing_from("x\u{301}").is_empty()
+}
+
+test "a key for several letters provides them only together" {
+  characters = characters_of(`key [qu] types "qu"/layer main/[qu][i]`)
+  expect characters.missing_from("quiz") == ["z"]
+  expect characters.missing_from("quiq") == ["q"]
+}
