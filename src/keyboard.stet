@@ -75,7 +75,7 @@ pub fn Keyboard.reachable_layers(self) -> List<Bool> {
 }
 
 // The layer that's shown after a tap on this key.
-fn next_layer(layers: [Layer], from: Size, key: Key) -> Size {
+pub fn next_layer(layers: [Layer], from: Size, key: Key) -> Size {
   match key.action {
     :types(_) => layers[from].after_typing
     :opens(next) => next

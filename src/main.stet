@@ -1,4 +1,4 @@
-// keydraw DRAWING --size WIDTHxHEIGHT
+// keydraw DRAWING [WORDS...] --size WIDTHxHEIGHT
 //
 // This module reads the files and prints the report. The others use no ports.
 import cli
@@ -9,14 +9,19 @@ import ./regions { ScreenSize }
 import ./report { Report }
 import ./text_report
 
-// Turns a drawing of a keyboard into touch regions and layers.
+// Turns a drawing of a keyboard into touch regions and layers, and finds the fewest taps for each
+// word in the lists. Exits with 1 if a word can't be typed.
 data Options {
   drawing: cli.File,
-  size: ScreenSize,  // the keyboard's size in pixels, such as 1024x320
+  lists: List<cli.File>,  // files with a word or a phrase on each line
+  size: ScreenSize,       // the keyboard's size in pixels, such as 1024x320
 }
 
-Options is cli.Cli { drawing as "DRAWING", size as "-s --size WIDTHxHEIGHT" }
+Options is cli.Cli {
+  drawing as "DRAWING", lists as "WORDS", size as "-s --size WIDTHxHEIGHT"
+}
 
+const exit_impossible_word: u8 = 1
 const exit_bad_input: u8 = 2
 const exit_output_lost: u8 = 3
 
@@ -35,10 +40,13 @@ fn make_report(options: Options) -> Report {
     }
   }
 
-  Report.new(drawn, options.size) catch too_small {
+  var report = Report.new(drawn, options.size) catch too_small {
     label = drawn.picture.keys[too_small.key].label
     fail BadInput { message: "{options.size} is too small: [{label}] would get no pixels" }
   }
+
+  for list in options.lists { report.add_list(list.text(), read_file(list.path())) }
+  report
 }
 
 fn complain(exit_code: u8, message: Str) -> u8 {
@@ -52,5 +60,5 @@ fn main() -> u8 {
     return complain(exit_output_lost, "the report is incomplete: {e.unquoted()}")
   }
 
-  0
+  if report.impossible_count() > 0 { exit_impossible_word } else { 0 }
 }

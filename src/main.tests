@@ -31,6 +31,12 @@ const small_layout = """
     [^] opens shift
     [sp] types " "
 
+  Characters
+    "a"  [a]
+    "b"  [b]
+    " "  [sp]
+    "A"  [^][A]
+
   """
 
 fn with_tool(scene: fn()) {
@@ -44,6 +50,85 @@ fn refusal(message: Str) -> CommandResult {
 test "the layout is printed" with scenarios {
   with_tool(() => {
     expect run_command("keys --size 120x40") == CommandResult { stdout: small_layout }
+  })
+}
+
+test "each word's taps are printed" with scenarios {
+  words = """
+    Words in one
+      Ab                [^][A][b]
+      a b               [a][sp][b]
+
+    Words in empty
+
+    2 of 2 words can be typed.
+
+    """
+  with_tool(() => {
+    write_file("one", "\u{feff}Ab\r\n\r\n \ta b\u{a0}")
+    write_file("empty", "")
+    expect run_command("keys one empty -s 120x40")
+      == CommandResult { stdout: "{small_layout}\n{words}" }
+  })
+}
+
+test "words and characters that can't be typed are listed, and the exit code is 1" with scenarios {
+  words = """
+    Words in one
+      Bébé              can't be typed: no key for "B", "é"
+      a                 [a]
+
+    Words in two
+      Bébé              can't be typed: no key for "B", "é"
+      B\u{fffd}a               can't be typed: no key for "B", "\u{fffd}"
+
+    Characters that can't be typed
+      "B"  U+0042  needed by 2 words
+      "é"  U+00E9  needed by 1 word
+      "\u{fffd}"  U+001B  needed by 1 word
+
+    1 of 4 words can be typed.
+
+    """
+  with_tool(() => {
+    write_file("one", "Bébé\na\n")
+    write_file("two", "Be\u{301}be\u{301}\nB\u{1b}a\n")
+    expect run_command("keys one two -s 120x40")
+      == CommandResult { exit_code: 1, stdout: "{small_layout}\n{words}" }
+  })
+}
+
+test "keys that can't be reached, or not in a word's order, are explained" with scenarios {
+  ending = """
+    Characters
+      "A"  [A]
+      "a"  only after typing something else
+      "Ω"  only on a layer that can't be reached
+
+    Words in words
+      Aa                [A][a]
+      aA                can't be typed: its keys can't be tapped in that order
+
+    Characters that can't be typed
+      "Ω"  U+03A9  needed by 0 words
+
+    1 of 2 words can be typed.
+
+    """
+  with_tool(() => {
+    write_file(
+      "odd",
+      "layer x returns to y\n[A]\nlayer y returns to x\n[a]\nlayer z returns to x\n[Ω]",
+    )
+    write_file("words", "Aa\naA")
+    run = run_command("odd words -s 9x9")
+    expect run.exit_code == 1 and run.stdout.ends_with(ending)
+  })
+}
+
+test "a list that can't be read isn't skipped" with scenarios {
+  with_tool(() => {
+    expect run_command("keys missing -s 120x40") == refusal("missing: no such file or folder")
   })
 }
 

@@ -1,10 +1,28 @@
 // Writes a report for people to read.
+import printf
 import unicode
-import ./keyboard { Key, Keyboard, Layer }
-import ./report { Report }
+import ./keyboard { Key, Keyboard, main_layer, next_layer }
+import ./report { Report, WordList }
+
+const word_columns = 16
 
 pub fn write(report: Report) -> Text {
-  [regions_table(report), layer_list(report.keyboard)].join("\n")
+  var sections: List<Text> = [
+    regions_table(report),
+    layer_list(report.keyboard),
+    character_list(report),
+  ]
+  for list in report.lists { sections.push(word_list(report.keyboard, list)) }
+  untypable = report.untypable()
+  if not untypable.is_empty() { sections.push(untypable_list(untypable)) }
+  if not report.lists.is_empty() {
+    total = report.word_count()
+    sections.push(
+      "{total - report.impossible_count()} of {total.with_noun("word", "words")} can be typed.\n"
+    )
+  }
+
+  sections.join("\n")
 }
 
 fn regions_table(report: Report) -> Text {
@@ -41,8 +59,64 @@ fn layer_list(keyboard: Keyboard) -> Text {
 fn explanation(keyboard: Keyboard, key: Key) -> Text? {
   match key.action {
     :blank => none
-    :types(text) => if text == key.label { none } else { "[{key.label}] types \"{text}\"" }
+    :types(text) => if text == key.label { none } else { "[{key.label}] types {quoted(text)}" }
     :opens(layer) => "[{key.label}] opens {keyboard.layers[layer].name}"
     :sends(command) => "[{key.label}] sends {command}"
   }
 }
+
+fn character_list(report: Report) -> Text {
+  var text = "Characters\n"
+  for character, reach in report.characters.reach {
+    how = match reach {
+      :taps(taps) => tap_labels(report.keyboard, taps)
+      :after_other_text => "only after typing something else"
+      :unreachable => "only on a layer that can't be reached"
+    }
+
+    text += "  {quoted(character)}  {how}\n"
+  }
+
+  text
+}
+
+fn word_list(keyboard: Keyboard, list: WordList) -> Text {
+  var text = "Words in {printf.replace_control_chars(list.name)}\n"
+  for word in list.words {
+    how = match word.outcome {
+      :taps(taps) => tap_labels(keyboard, taps)
+      :impossible([]) => "can't be typed: its keys can't be tapped in that order"
+      :impossible(missing) =>
+        "can't be typed: no key for {missing.map(each => quoted(each)).join(", ")}"
+    }
+
+    text += "  {unicode.pad_end(printf.replace_control_chars(word.text), word_columns)}  {how}\n"
+  }
+
+  text
+}
+
+// The code points tell look-alikes apart, such as a straight apostrophe and a curly one.
+fn untypable_list(untypable: Map<Text, Set<Text>>) -> Text {
+  var text = "Characters that can't be typed\n"
+  for character, words in untypable {
+    codes = character.char_list().map(c => "U+{Int(c).hex(4).upper_ascii()}").join(" ")
+    text += "  {quoted(character)}  {codes}  needed by {words.size.with_noun("word", "words")}\n"
+  }
+
+  text
+}
+
+// Shows each key as it's labeled at the moment that it's tapped.
+fn tap_labels(keyboard: Keyboard, taps: [Int]) -> Text {
+  var text = "", layer: Size = main_layer
+  for tap in taps {
+    key = keyboard.layers[layer].keys[tap]
+    text += "[{key.label}]"
+    layer = next_layer(keyboard.layers, layer, key)
+  }
+
+  text
+}
+
+fn quoted(text: Str) -> Text { "\"{printf.replace_control_chars(text)}\"" }

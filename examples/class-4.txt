@@ -1,0 +1,10 @@
+because
+Monday
+don't
+ice cream
+café
+garçon
+mañana
+¿Qué?
+1066
+sœur
