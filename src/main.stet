@@ -1,10 +1,11 @@
-// keydraw DRAWING [WORDS...] --size WIDTHxHEIGHT
+// keydraw DRAWING [WORDS...] --size WIDTHxHEIGHT [--json]
 //
 // This module reads the files and prints the report. The others use no ports.
 import cli
 import io
 import system
 import ./drawing
+import ./json_report
 import ./regions { ScreenSize }
 import ./report { Report }
 import ./text_report
@@ -15,6 +16,7 @@ data Options {
   drawing: cli.File,
   lists: List<cli.File>,  // files with a word or a phrase on each line
   size: ScreenSize,       // the keyboard's size in pixels, such as 1024x320
+  json: Bool,             // write JSON for a program to read
 }
 
 Options is cli.Cli {
@@ -56,7 +58,8 @@ fn complain(exit_code: u8, message: Str) -> u8 {
 fn main() -> u8 {
   options = cli.read<Options>("keydraw") catch e { return cli.report(e) }
   report = make_report(options) catch e { return complain(exit_bad_input, e.message) }
-  io.write_stdout(text_report.write(report)) catch e {
+  output = if options.json { json_report.write(report) } else { text_report.write(report) }
+  io.write_stdout(output) catch e {
     return complain(exit_output_lost, "the report is incomplete: {e.unquoted()}")
   }
 

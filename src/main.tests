@@ -126,6 +126,39 @@ test "keys that can't be reached, or not in a word's order, are explained" with 
   })
 }
 
+test "--json writes the same report for a program" with scenarios {
+  expected = `{"width":90,"height":10,"regions":[`
+    + `{"x":0,"y":0,"width":30,"height":10},{"x":30,"y":0,"width":30,"height":10},`
+    + `{"x":60,"y":0,"width":30,"height":10}],"layers":[`
+    + `{"name":"main","keys":[{"label":"a","types":"a","next_layer":0},`
+    + `{"label":"^","next_layer":1},{"label":"<","sends":"undo","next_layer":0}]},`
+    + `{"name":"up","keys":[{"label":"\"","types":"\"","next_layer":0},`
+    + `{"label":"","next_layer":1},{"label":"<","sends":"undo","next_layer":1}]},`
+    + `{"name":"lost","keys":[{"label":"z","types":"z","next_layer":0},`
+    + `{"label":"","next_layer":2},{"label":"","next_layer":2}]}],`
+    + `"characters":[{"text":"a","reachable":true,"taps":[0]},`
+    + `{"text":"\"","reachable":true,"taps":[1,0]},{"text":"z","reachable":false}],`
+    + `"lists":[{"name":"words","words":[{"word":"a\"","line":1,"taps":[0,1,0]},`
+    + `{"word":"ab","line":3,"missing":["b"]}]}],`
+    + `"untypable":[{"text":"b","needed_by":["ab"]},{"text":"z","needed_by":[]}]}`
+  drawn = """
+    key [^] opens up
+    key [<] sends undo
+    layer main
+    [a][^][<]
+    layer up returns to main
+    ["][ ][<]
+    layer lost returns to main
+    [z][ ][ ]
+    """
+  with_tool(() => {
+    write_file("tiny", drawn)
+    write_file("words", "a\"\n\nab\n")
+    expect run_command("tiny words -s 90x10 --json")
+      == CommandResult { exit_code: 1, stdout: "{expected}\n" }
+  })
+}
+
 test "a list that can't be read isn't skipped" with scenarios {
   with_tool(() => {
     expect run_command("keys missing -s 120x40") == refusal("missing: no such file or folder")
