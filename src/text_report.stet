@@ -18,7 +18,7 @@ pub fn write(report: Report) -> Text {
   if not report.lists.is_empty() {
     total = report.word_count()
     sections.push(
-      "{total - report.impossible_count()} of {total.with_noun("word", "words")} can be typed.\n"
+      "{(total - report.impossible_count()).with_commas()} of {total.with_noun("word", "words")} can be typed.\n"
     )
   }
 

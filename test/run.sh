@@ -22,6 +22,14 @@ printf 'layer main\n[a][b]\n' > keys
 expect_exit 0 "$PROGRAM" keys --size 100x20
 expect_text out '1  50  0     50      20  [b]'
 
+printf 'baa\ncab\n' > words
+expect_exit 1 "$PROGRAM" keys words --size 100x20 --json
+expect_text out '{"word":"baa","line":1,"taps":[1,0,0]},{"word":"cab","line":2,"missing":["c"]}'
+
+printf 'layer capitals\n[A][B]\n' >> keys
+expect_exit 2 "$PROGRAM" keys --size 100x20
+expect_text err 'keys:3: layer capitals has no way back to layer main'
+
 expect_exit 2 "$PROGRAM" missing --size 100x20
 expect_text err 'no such file or folder'
 

@@ -1,0 +1,33 @@
+#!/bin/sh
+# Runs the built program, $PROGRAM, on far more than a district would give it.
+set -eu
+
+# A ring of 200 layers. Each has a key for the next layer, and 50 keys that type their own labels.
+awk 'BEGIN {
+  for (layer = 0; layer < 200; layer++) {
+    printf "layer l%d\nkey [next] opens l%d\n[next]\n", layer, (layer + 1) % 200
+    for (key = 0; key < 50; key++) printf "[%03d-%02d]", layer, key
+    print ""
+    for (key = 0; key < 50; key++) printf "key [%03d-%02d] types \"%03d-%02d\"\n", layer, key, layer, key
+  }
+}' > ring
+echo 199-49000-00 > words
+"$PROGRAM" ring words --size 4000x200 > out
+expected=$(awk 'BEGIN { for (i = 0; i < 199; i++) printf "[next]"; print "[199-49][next][000-00]" }')
+grep -qF -- "199-49000-00      $expected" out
+
+# 200,000 words, and then one of 200,000 letters.
+cat > keys <<'DRAWING'
+key [#] opens high
+layer low
+[0][1][2][3][4][#]
+layer high returns to low
+[5][6][7][8][9][ ]
+DRAWING
+awk 'BEGIN {
+  for (i = 0; i < 200000; i++) print i
+  for (i = 0; i < 100000; i++) printf "09"
+}' > words
+"$PROGRAM" keys words --size 600x100 > out
+grep -qF '199999            [1][#][9][#][9][#][9][#][9][#][9]' out
+tail -n 1 out | grep -qxF '200,001 of 200,001 words can be typed.'
