@@ -15,3 +15,16 @@ SPEC.md is a short brief, so these were decided here.
 4. There's no quicker way to type a word than the one in the report.
 5. A word is only reported as impossible if no taps at all would type it.
 6. A pupil is never stuck on a layer: a drawing is rejected if any layer has no way back to the main keyboard.
+
+## Other rules that a user would notice
+- Every word starts on the main layer, and may end on any. If sequences tie, the one with earlier keys wins.
+- Words are matched with their case and punctuation, so ’ isn't '. Spaces around a word and blank lines are dropped, and a repeated word is reported each time. A list has no comments.
+- Blank keys and commands leave the layer as it is, even one that returns after typing.
+- A layer that nothing opens is accepted if it has a way back. Characters that are only on it are listed as untypable, but only a word that needs one makes the exit code 1.
+- A key such as "qu" provides its letters only together. A word can be impossible with no character missing, if its keys can't be tapped in that order.
+- The picture is stretched to fill the size, without any margin to the left of all its rows. Rows share the height evenly, edges are rounded down, and a gap belongs to no key.
+- Columns are counted as a terminal shows them: two for あ or an emoji, and none for a combining accent. Keys run left to right in the file's order, even in a right-to-left script.
+- Blank lines and comments inside a picture aren't rows.
+- A drawing is rejected if it has a tab, another control character or a direction mark in a row, a `key` line or a `layer` line.
+- A drawing is rejected if a label of several characters has no `key` line, or if no key uses a `key` line.
+- Only the first mistake in a drawing is reported, except that all the layers with no way back are named.
