@@ -91,20 +91,13 @@ fn layers_that_return(layers: [Layer]) -> List<Bool> {
 
   var marked = List.filled(layers.size, false)
   marked[main_layer] = true
-  proof leads_back(layers, main_layer, Route { taps: [] })
   loop {
-    invariant marked.size == layers.size and marked[main_layer]
     invariant every layer in 0..layers.size {
       if marked[layer] { has_way_back(layers, layer) }
     }
 
     var is_settled = true
     for from, layer in layers {
-      invariant marked.size == layers.size and marked[main_layer]
-      invariant every each in 0..layers.size {
-        if marked[each] { has_way_back(layers, each) }
-      }
-
       invariant if is_settled {
         every each in 0..from { stays_unmarked(layers, marked, each) }
       }

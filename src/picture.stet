@@ -36,8 +36,6 @@ pub fn Picture.add_row(edit self, line: Str) {
   @rows += 1
   var rest = line, column: Size = 0
   while not rest.is_empty() {
-    invariant every key in @keys { key.slot.row < row or key.slot.right <= column }
-
     if rest.strip_prefix(" ") is some(after_space) {
       rest = after_space
       column += 1

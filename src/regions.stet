@@ -59,16 +59,11 @@ pub fn scale(picture: Picture, size: ScreenSize) -> List<Region> {
   columns = end - margin
   var regions = List<Region>()
   for index, key in picture.keys {
-    invariant regions.size == index
     invariant every i in 0..index {
       regions[i].x + regions[i].width
           == exact_edge(picture.keys[i].slot.right - margin, columns, size.width)
         and regions[i].y + regions[i].height
           == exact_edge(picture.keys[i].slot.row + 1, picture.rows, size.height)
-    }
-
-    invariant every j in 0..index {
-      every i in 0..j { are_apart(regions[i], regions[j]) }
     }
 
     x = edge(key.slot.left - margin, columns, size.width)

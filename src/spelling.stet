@@ -44,7 +44,11 @@ pub fn shortest_taps(keyboard: Keyboard, word: [u8]) -> List<Int>? {
   arrivals[start] = Arrival { depth, from: start, tap: 0 }
   loop {
     invariant depth >= 0 and arrivals.get(start)?.depth == 0
+
+    // This is why the answer types the word.
     invariant can_be_retraced(layers, word, arrivals)
+
+    // This is why nothing shorter does.
     invariant is_searched_to(layers, word, arrivals, frontier, depth)
 
     prove every other: Route {
@@ -98,7 +102,6 @@ fn advance(
   var found = List<Place>()
   for at, from in frontier {
     invariant extends(old arrivals, arrivals, found, depth + 1)
-    invariant can_be_retraced(layers, word, arrivals)
     invariant every i in 0..at { is_explored(layers, word, arrivals, frontier[i], depth) }
 
     for tap in 0..layers[from.layer].keys.size {

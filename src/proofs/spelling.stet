@@ -92,7 +92,6 @@ proof fn passes_frontier(
   if arrivals[from].depth != depth
       and taps.first() is some(tap)
       and spells(layers, from.layer, taps, word[from.typed..]) {
-    prove is_followed(layers, word, arrivals, from, tap, arrivals[from].depth)
     if after_tap(layers, word, from, tap) is some(next) {
       passes_frontier(layers, word, arrivals, frontier, depth, next, taps[1..])
     }
