@@ -43,6 +43,8 @@ test "layers with no way back are named" {
   expect rejection("layer main/[a]/layer up/[A]") == "3: layer up has no way back to layer main"
   expect rejection("layer abc/[a]/layer x returns to y/[x]/layer y/[y]")
     == "3: layers x, y have no way back to layer abc"
+  expect rejection("layer abc/[a]/layer x/[x]/layer y returns to abc/[y]/layer z returns to x/[z]")
+    == "3: layers x, z have no way back to layer abc"
 }
 
 test "other mistakes are reported at their line" {

@@ -52,9 +52,16 @@ pub fn Keyboard.new(take layers: List<Layer>) -> Keyboard {
   claim succeeds == every layer in 0..(old layers).size { has_way_back(old layers, layer) }
   claim if succeeds { result.layers == old layers }
 
+  // A rejection lists just the layers that have no way back, once each and in order.
+  claim if fails NoWayBack { layers: named } {
+    named == range_list(0, (old layers).size).filter(layer => not has_way_back(old layers, layer))
+  }
+
   can_return = layers_that_return(layers)
   var stranded = List<Size>()
   for layer, returns in can_return {
+    invariant stranded == range_list(0, layer).filter(each => not has_way_back(layers, each))
+
     if not returns { stranded.push(layer) }
   }
 
