@@ -36,8 +36,14 @@ pub spec fn layer_after(layers: [Layer], from: Int, taps: [Int]) -> Int {
 // Taps, with no limit on how many.
 pub spec data Route { taps: List<Int> }
 
-pub spec fn has_way_back(layers: [Layer], from: Int) -> Bool {
-  any route: Route { layer_after(layers, from, route.taps) == main_layer }
+spec fn leads_to(layers: [Layer], from: Int, to: Int) -> Bool {
+  any route: Route { layer_after(layers, from, route.taps) == to }
+}
+
+pub spec fn has_way_back(layers: [Layer], from: Int) -> Bool { leads_to(layers, from, main_layer) }
+
+pub spec fn can_be_shown(layers: [Layer], layer: Int) -> Bool {
+  leads_to(layers, main_layer, layer)
 }
 
 // There's a main layer, and every key leads to a layer that exists.
@@ -72,11 +78,41 @@ pub fn Keyboard.new(take layers: List<Layer>) -> Keyboard {
 
 // For each layer, whether any taps lead to it from the main one.
 pub fn Keyboard.reachable_layers(self) -> List<Bool> {
+  claim result.size == @layers.size
+  claim every layer in 0..@layers.size { result[layer] == can_be_shown(@layers, layer) }
+
   var reached = List.filled(@layers.size, false), waiting: List<Size> = [main_layer]
+  proof leads_by(@layers, main_layer, main_layer, Route { taps: [] })
   while waiting.pop() is some(from) {
+    invariant every layer in waiting { layer < @layers.size and can_be_shown(@layers, layer) }
+    invariant reached[main_layer] or waiting.has(main_layer)
+    invariant every layer in 0..@layers.size {
+      if reached[layer] {
+        can_be_shown(@layers, layer) and is_followed(@layers, reached, waiting, layer)
+      }
+    }
+
     if reached[from] { continue }
     reached[from] = true
-    for key in @layers[from].keys { waiting.push(next_layer(@layers, from, key)) }
+    spec earlier = waiting
+    for tap, key in @layers[from].keys {
+      invariant every layer in waiting { layer < @layers.size and can_be_shown(@layers, layer) }
+      invariant every layer in earlier { waiting.has(layer) }
+      invariant every done in 0..tap {
+        waiting.has(next_layer(@layers, from, @layers[from].keys[done]))
+      }
+
+      proof one_tap_later(@layers, main_layer, from, tap)
+      waiting.push(next_layer(@layers, from, key))
+    }
+  }
+
+  prove every layer in 0..@layers.size {
+    every route: Route {
+      reached[layer] or layer_after(@layers, main_layer, route.taps) != layer
+    }
+  } by {
+    stays_reached(@layers, reached, main_layer, route.taps)
   }
 
   reached
@@ -112,7 +148,7 @@ fn layers_that_return(layers: [Layer]) -> List<Bool> {
 
       if marked[from] { continue }
       tap = layer.keys.find_where(key => marked[next_layer(layers, from, key)]) else continue
-      proof one_tap_further(layers, from, tap)
+      proof one_tap_earlier(layers, from, tap, main_layer)
       marked[from] = true
       is_settled = false
     }

@@ -20,3 +20,13 @@ test "layers that only lead to each other are rejected, even if nothing opens th
   layers = [layer_with([:types("a")], 0), layer_with([:opens(2)], 1), layer_with([:opens(1)], 2)]
   expect Keyboard.new(layers) fails NoWayBack { layers: [1, 2] }
 }
+
+test "a layer is reached by opening it or by typing, and not just by having a way back" {
+  layers = [
+    layer_with([:opens(3), :sends("enter")], 1),
+    layer_with([:opens(0), :opens(2)], 1),
+    layer_with([:opens(0), :blank], 1),
+    layer_with([:types("a"), :blank], 2),
+  ]
+  expect Keyboard.new(layers).reachable_layers() == [true, false, true, true]
+}

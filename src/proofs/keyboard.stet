@@ -6,22 +6,52 @@ spec fn stays_unmarked(layers: [Layer], marked: [Bool], from: Int) -> Bool {
   marked[from] or every key in layers[from].keys { not marked[next_layer(layers, from, key)] }
 }
 
-proof fn one_tap_further(layers: [Layer], from: Size, tap: Size) {
-  require from < layers.size, tap < layers[from].keys.size
-  require has_way_back(layers, next_layer(layers, from, layers[from].keys[tap]))
-  claim has_way_back(layers, from)
-
-  next = next_layer(layers, from, layers[from].keys[tap])
-  prove every route: Route {
-    if layer_after(layers, next, route.taps) == main_layer { has_way_back(layers, from) }
-  } by {
-    leads_back(layers, from, Route { taps: [tap] + route.taps })
+// Each layer that this one's keys lead to has been reached, or is waiting its turn.
+spec fn is_followed(layers: [Layer], reached: [Bool], waiting: [Size], from: Int) -> Bool {
+  every key in layers[from].keys {
+    reached[next_layer(layers, from, key)] or waiting.has(next_layer(layers, from, key))
   }
 }
 
-proof fn leads_back(layers: [Layer], from: Int, route: Route) {
-  require layer_after(layers, from, route.taps) == main_layer
-  claim has_way_back(layers, from)
+proof fn leads_by(layers: [Layer], from: Int, to: Int, route: Route) {
+  require layer_after(layers, from, route.taps) == to
+  claim leads_to(layers, from, to)
+}
+
+proof fn one_tap_earlier(layers: [Layer], from: Int, tap: Int, to: Int) {
+  require 0 <= from < layers.size, 0 <= tap < layers[from].keys.size
+  require leads_to(layers, layer_after(layers, from, [tap]), to)
+  claim leads_to(layers, from, to)
+
+  next = layer_after(layers, from, [tap])
+  prove every route: Route {
+    if layer_after(layers, next, route.taps) == to { leads_to(layers, from, to) }
+  } by {
+    leads_by(layers, from, to, Route { taps: [tap] + route.taps })
+  }
+}
+
+proof fn one_tap_later(layers: [Layer], from: Int, to: Size, tap: Size) {
+  require to < layers.size, tap < layers[to].keys.size, leads_to(layers, from, to)
+  claim leads_to(layers, from, next_layer(layers, to, layers[to].keys[tap]))
+
+  next = next_layer(layers, to, layers[to].keys[tap])
+  leads_by(layers, to, next, Route { taps: [tap] })
+  prove every route: Route {
+    if layer_after(layers, from, route.taps) == to { leads_to(layers, from, next) }
+  } by {
+    taps_earlier(layers, from, route.taps, to, next)
+  }
+}
+
+proof fn taps_earlier(layers: [Layer], from: Int, taps: [Int], via: Int, to: Int) {
+  require layer_after(layers, from, taps) == via, leads_to(layers, via, to)
+  claim leads_to(layers, from, to)
+
+  if taps.first() is some(tap) and layers.get(from) is some(layer) and 0 <= tap < layer.keys.size {
+    taps_earlier(layers, layer_after(layers, from, [tap]), taps[1..], via, to)
+    one_tap_earlier(layers, from, tap, to)
+  }
 }
 
 proof fn never_gets_marked(layers: [Layer], marked: [Bool], from: Int, taps: [Int]) {
@@ -31,4 +61,13 @@ proof fn never_gets_marked(layers: [Layer], marked: [Bool], from: Int, taps: [In
     0 <= from < layers.size
   require every layer in 0..layers.size { stays_unmarked(layers, marked, layer) }
   claim marked[from] or layer_after(layers, from, taps) != main_layer
+}
+
+proof fn stays_reached(layers: [Layer], reached: [Bool], from: Int, taps: [Int]) {
+  require are_linked(layers), reached.size == layers.size, reached.get(from) == true
+  require every layer in 0..layers.size {
+    if reached[layer] { is_followed(layers, reached, [], layer) }
+  }
+
+  claim reached.get(layer_after(layers, from, taps)) == true
 }
