@@ -2,9 +2,9 @@
 import unicode
 import ./characters { Characters }
 import ./drawing { Drawing }
-import ./keyboard { Keyboard, Route, main_layer }
+import ./keyboard { Keyboard }
 import ./regions { Region, ScreenSize }
-import ./spelling { spells }
+import ./spelling { are_quickest, can_be_typed }
 
 pub type Outcome =
   | taps(List<Int>)
@@ -32,12 +32,8 @@ pub type Report {
 // The word's taps type it, and no others do so sooner. If it has no taps, none would type it.
 spec fn is_right(keyboard: Keyboard, word: Word) -> Bool {
   match word.outcome {
-    :taps(taps) => spells(keyboard.layers, main_layer, taps, word.text) and every other: Route {
-      if spells(keyboard.layers, main_layer, other.taps, word.text) { taps.size <= other.taps.size }
-    }
-    :impossible(_) => every other: Route {
-      not spells(keyboard.layers, main_layer, other.taps, word.text)
-    }
+    :taps(taps) => are_quickest(keyboard.layers, taps, word.text)
+    :impossible(_) => not can_be_typed(keyboard.layers, word.text)
   }
 }
 

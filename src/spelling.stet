@@ -18,6 +18,18 @@ pub spec fn spells(layers: [Layer], from: Int, taps: [Int], text: [u8]) -> Bool 
   }
 }
 
+// Some taps type just this text, starting on the main layer.
+pub spec fn can_be_typed(layers: [Layer], text: [u8]) -> Bool {
+  any route: Route { spells(layers, main_layer, route.taps, text) }
+}
+
+// These taps type the text from the main layer, and no others do so sooner.
+pub spec fn are_quickest(layers: [Layer], taps: [Int], text: [u8]) -> Bool {
+  spells(layers, main_layer, taps, text) and every other: Route {
+    if spells(layers, main_layer, other.taps, text) { taps.size <= other.taps.size }
+  }
+}
+
 // How many of the word's bytes have been typed, and which layer is shown.
 data Place { typed: Size, layer: Size }
 
