@@ -1,7 +1,9 @@
 // Works out which characters a keyboard can type, and how each is reached.
+part proofs/characters
+
 import unicode
-import ./keyboard { Keyboard, Layer, can_be_shown }
-import ./spelling { are_quickest, can_be_typed }
+import ./keyboard { Keyboard, Layer, Route, can_be_shown, main_layer }
+import ./spelling { are_quickest, can_be_typed, spells }
 
 pub type Reach =
   | taps(List<Int>)   // the fewest, from the main layer
@@ -94,13 +96,53 @@ fn texts_on_keys(keyboard: Keyboard) -> Map<Text, Bool> {
   is_reachable
 }
 
-// Returns the word's characters that no reachable key provides, once each. A key such as "qu"
-// provides its letters only where the word has all of them.
+// The word has this text in a place that includes its byte `at`.
+pub spec fn covers(word: [u8], text: [u8], at: Int) -> Bool {
+  any start in 0..=at { appears_at(word, text, start) and at < start + text.size }
+}
+
+// A reachable key could type this byte of the word. A key such as "qu" provides its letters only
+// where the word has all of them.
+pub spec fn is_provided(layers: [Layer], word: [u8], at: Int) -> Bool {
+  any text: Text { has_reachable_key(layers, text) and covers(word, text, at) }
+}
+
+// The word has this character in a place that no key provides, and no taps type it by itself.
+pub spec fn is_missing(layers: [Layer], word: [u8], character: [u8]) -> Bool {
+  not can_be_typed(layers, character) and any at in 0..word.size {
+    covers(word, character, at) and not is_provided(layers, word, at)
+  }
+}
+
+// This byte of the word is provided by a key, or else it's in one of the missing characters.
+pub spec fn is_accounted_for(layers: [Layer], word: [u8], missing: [Text], at: Int) -> Bool {
+  is_provided(layers, word, at) or any character in missing { covers(word, character, at) }
+}
+
+// Returns the word's characters that no reachable key provides, once each.
 pub fn Characters.missing_from(self, word: Str) -> List<Text> {
+  claim every character in result { is_missing(@layers, word, character) }
+  claim every at in 0..word.size { is_accounted_for(@layers, word, result, at) }
+
   var missing = Set<Text>(), start = 0, provided_to = 0
-  for character in unicode.graphemes(word) {
+
+  // Only a new Graphemes can be proved to give a character whenever there's text left.
+  while unicode.graphemes(word[start..]).first() is some(character) {
+    invariant 0 <= start <= word.size
+    invariant is_provided_to(@layers, word, start, provided_to)
+    invariant every each in missing { is_missing(@layers, word, each) }
+    invariant every i in 0..start { is_accounted_for(@layers, word, missing.keys(), i) }
+
+    prove appears_at(word, character, start)
     for at in start..start + character.size {
+      invariant is_provided_to(@layers, word, at, provided_to)
+      invariant every each in missing { is_missing(@layers, word, each) }
+      invariant every i in 0..at { is_accounted_for(@layers, word, missing.keys(), i) }
+
       provided_to = max(provided_to, at + @longest_key_at(word, at))
+      prove (at < provided_to) == is_provided(@layers, word, at)
+      prove covers(word, character, at)
+      proof typed_text_is_provided(@layers, word, character, start)
       if provided_to <= at { missing.add(character) }
     }
 
@@ -112,10 +154,31 @@ pub fn Characters.missing_from(self, word: Str) -> List<Text> {
 
 // The size of the longest reachable text that the word has at this byte, or 0 if there's none.
 fn Characters.longest_key_at(self, word: Str, at: Int) -> Int {
+  claim every i in at..at + result { is_provided(@layers, word, i) }
+  claim every text: Text {
+    if has_reachable_key(@layers, text) and appears_at(word, text, at) { text.size <= result }
+  }
+
   var longest = 0
   for size in @text_sizes {
+    invariant longest >= 0 and every i in at..at + longest { is_provided(@layers, word, i) }
+    invariant every text: Text {
+      if has_reachable_key(@layers, text) and appears_at(word, text, at) {
+        text.size <= longest or _rest.has(text.size)
+      }
+    }
+
+    prove every text: Text {
+      if text.size == size > 0 and appears_at(word, text, at) { word.slice(at, at + size) == text }
+    } by {
+      utf8_match(word, text, at)
+    }
+
     text = word.slice(at, at + size) else continue
     if @reach.get(text) is some(reach) and reach is not :unreachable {
+      prove appears_at(word, text, at)
+      proof typed_text_is_provided(@layers, word, text, at)
+      proof key_provides(@layers, word, text, at)
       longest = max(longest, size)
     }
   }

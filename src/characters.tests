@@ -26,6 +26,7 @@ test "a character that can only follow another isn't missing" {
 test "missing characters are whole, and listed once" {
   characters = characters_of("layer main/[x][é][👍]")
   expect characters.missing_from("èxéè👍🏽x\u{301}") == ["è", "👍🏽", "x\u{301}"]
+  expect characters.missing_from("🇫🇷🇪🇸🇫🇷") == ["🇫🇷", "🇪🇸"]
   expect characters_of("layer main/[x][\u{301}]").missing_from("x\u{301}").is_empty()
 }
 

@@ -82,7 +82,7 @@ pub fn Keyboard.reachable_layers(self) -> List<Bool> {
   claim every layer in 0..@layers.size { result[layer] == can_be_shown(@layers, layer) }
 
   var reached = List.filled(@layers.size, false), waiting: List<Size> = [main_layer]
-  proof leads_by(@layers, main_layer, main_layer, Route { taps: [] })
+  proof main_is_shown(@layers)
   while waiting.pop() is some(from) {
     invariant every layer in waiting { layer < @layers.size and can_be_shown(@layers, layer) }
     invariant reached[main_layer] or waiting.has(main_layer)
@@ -102,7 +102,7 @@ pub fn Keyboard.reachable_layers(self) -> List<Bool> {
         waiting.has(next_layer(@layers, from, @layers[from].keys[done]))
       }
 
-      proof one_tap_later(@layers, main_layer, from, tap)
+      proof next_is_shown(@layers, from, tap)
       waiting.push(next_layer(@layers, from, key))
     }
   }

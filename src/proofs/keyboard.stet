@@ -31,19 +31,6 @@ proof fn one_tap_earlier(layers: [Layer], from: Int, tap: Int, to: Int) {
   }
 }
 
-proof fn one_tap_later(layers: [Layer], from: Int, to: Size, tap: Size) {
-  require to < layers.size, tap < layers[to].keys.size, leads_to(layers, from, to)
-  claim leads_to(layers, from, next_layer(layers, to, layers[to].keys[tap]))
-
-  next = next_layer(layers, to, layers[to].keys[tap])
-  leads_by(layers, to, next, Route { taps: [tap] })
-  prove every route: Route {
-    if layer_after(layers, from, route.taps) == to { leads_to(layers, from, next) }
-  } by {
-    taps_earlier(layers, from, route.taps, to, next)
-  }
-}
-
 proof fn taps_earlier(layers: [Layer], from: Int, taps: [Int], via: Int, to: Int) {
   require layer_after(layers, from, taps) == via, leads_to(layers, via, to)
   claim leads_to(layers, from, to)
@@ -70,4 +57,23 @@ proof fn stays_reached(layers: [Layer], reached: [Bool], from: Int, taps: [Int])
   }
 
   claim reached.get(layer_after(layers, from, taps)) == true
+}
+
+pub proof fn main_is_shown(layers: [Layer]) {
+  claim can_be_shown(layers, main_layer)
+
+  leads_by(layers, main_layer, main_layer, Route { taps: [] })
+}
+
+pub proof fn next_is_shown(layers: [Layer], from: Int, tap: Int) {
+  require can_be_shown(layers, from)
+  claim can_be_shown(layers, layer_after(layers, from, [tap]))
+
+  next = layer_after(layers, from, [tap])
+  leads_by(layers, from, next, Route { taps: [tap] })
+  prove every route: Route {
+    if layer_after(layers, main_layer, route.taps) == from { can_be_shown(layers, next) }
+  } by {
+    taps_earlier(layers, main_layer, route.taps, from, next)
+  }
 }
