@@ -1,6 +1,6 @@
 // Everything that the command has to say, whichever format it's written in.
 import unicode
-import ./characters { Characters }
+import ./characters { Characters, is_accounted_for, is_missing }
 import ./drawing { Drawing }
 import ./keyboard { Keyboard }
 import ./regions { Region, ScreenSize }
@@ -25,15 +25,21 @@ pub type Report {
   claim every j in 0..@regions.size {
     every i in 0..j { regions.are_apart(@regions[i], @regions[j]) }
   }
+  claim @characters.layers == @keyboard.layers
   claim every list in @lists {
     every word in list.words { is_right(@keyboard, word) }
   }
 
-// The word's taps type it, and no others do so sooner. If it has no taps, none would type it.
+// The word's taps type it, and no others do so sooner. If it has no taps, none would type it, and
+// its missing characters are just those that no reachable key provides.
 spec fn is_right(keyboard: Keyboard, word: Word) -> Bool {
   match word.outcome {
     :taps(taps) => are_quickest(keyboard.layers, taps, word.text)
-    :impossible(_) => not can_be_typed(keyboard.layers, word.text)
+    :impossible(missing) => not can_be_typed(keyboard.layers, word.text)
+      and (every character in missing { is_missing(keyboard.layers, word.text, character) })
+      and every at in 0..word.text.size {
+        is_accounted_for(keyboard.layers, word.text, missing, at)
+      }
   }
 }
 
@@ -69,20 +75,111 @@ pub fn Report.impossible_count(self) -> Int {
   @lists.sum(list => list.words.count(word => word.outcome is :impossible(_)))
 }
 
-// Each character that can't be typed, with the different words that need it. One that's only drawn
-// on a layer that can't be reached is listed even if no word needs it.
-pub fn Report.untypable(self) -> Map<Text, Set<Text>> {
-  var needed_by = Map<Text, Set<Text>>()
-  for list in @lists {
-    for word in list.words {
-      :impossible(missing) = word.outcome else continue
-      for character in missing { needed_by.get_or_insert(character, Set()).add(word.text) }
+// For each character, the different words that need it.
+pub type NeededBy = Map<Text, Set<Text>>
+
+spec fn is_noted(needed_by: NeededBy, character: Text, word: Text) -> Bool {
+  needed_by.get(character) is some(words) and words.has(word)
+}
+
+spec fn lacks(word: Word, character: Text) -> Bool {
+  word.outcome is :impossible(missing) and missing.has(character)
+}
+
+// The characters that can't be typed. One that's only drawn on a layer that can't be reached is
+// listed even if no word needs it.
+pub fn Report.untypable(self) -> NeededBy {
+  claim every character, _ in result { not can_be_typed(@keyboard.layers, character) }
+  claim every character: Text {
+    result.has(character)
+      == (@characters.reach.get(character) == :unreachable or any list in @lists {
+        any word in list.words { lacks(word, character) }
+      })
+  }
+
+  claim every character: Text {
+    every text: Text {
+      is_noted(result, character, text) == any list in @lists {
+        any word in list.words { word.text == text and lacks(word, character) }
+      }
     }
   }
 
+  var needed_by = NeededBy()
+  for at, list in @lists {
+    invariant every character: Text {
+      needed_by.has(character) == any i in 0..at {
+        any word in @lists[i].words { lacks(word, character) }
+      }
+    }
+
+    invariant every character: Text {
+      every text: Text {
+        is_noted(needed_by, character, text) == any i in 0..at {
+          any word in @lists[i].words { word.text == text and lacks(word, character) }
+        }
+      }
+    }
+
+    note_missing(edit needed_by, list.words)
+  }
+
+  spec from_words = needed_by
   for text, reach in @characters.reach {
+    invariant every character: Text {
+      needed_by.has(character)
+        == (from_words.has(character)
+          or (@characters.reach.get(character) == :unreachable and not _rest.has(character)))
+    }
+
+    invariant every character: Text {
+      every word: Text {
+        is_noted(needed_by, character, word) == is_noted(from_words, character, word)
+      }
+    }
+
     if reach is :unreachable and not needed_by.has(text) { needed_by[text] = Set() }
   }
 
   needed_by
+}
+
+fn note_missing(edit needed_by: NeededBy, words: [Word]) {
+  claim are_noted(old needed_by, needed_by, words, words.size)
+
+  for index, word in words {
+    invariant are_noted(old needed_by, needed_by, words, index)
+
+    :impossible(missing) = word.outcome else continue
+    spec before = needed_by
+    for at, character in missing {
+      invariant every each: Text {
+        needed_by.has(each) == (before.has(each) or missing[..at].has(each))
+      }
+
+      invariant every each: Text {
+        every text: Text {
+          is_noted(needed_by, each, text)
+            == (is_noted(before, each, text) or (text == word.text and missing[..at].has(each)))
+        }
+      }
+
+      needed_by.get_or_insert(character, Set()).add(word.text)
+    }
+  }
+}
+
+// `after` is `before` with just what the first `count` words lack added.
+spec fn are_noted(before: NeededBy, after: NeededBy, words: [Word], count: Int) -> Bool {
+  (every character: Text {
+    after.has(character)
+      == (before.has(character) or any i in 0..count { lacks(words[i], character) })
+  })
+    and every character: Text {
+      every text: Text {
+        is_noted(after, character, text)
+          == (is_noted(before, character, text)
+            or any i in 0..count { words[i].text == text and lacks(words[i], character) })
+      }
+    }
 }
