@@ -1,5 +1,5 @@
 // Scales a picture's keys into touch regions.
-import ./picture { Picture }
+import ./picture { Picture, Slot }
 
 pub type Pixels = Int where it >= 1
 
@@ -35,10 +35,37 @@ pub spec fn are_apart(a: Region, b: Region) -> Bool {
   a.x + a.width <= b.x or b.x + b.width <= a.x or a.y + a.height <= b.y or b.y + b.height <= a.y
 }
 
+// A Region whose numbers have no limit.
+pub spec data Area { x: Int, y: Int, width: Int, height: Int }
+
+// Where a key is once its picture is stretched to fill the size, with each edge rounded down.
+pub spec fn stretched(picture: Picture, size: ScreenSize, slot: Slot) -> Area {
+  leftmost = picture.keys.map(key => key.slot.left).min() else 0
+  rightmost = picture.keys.map(key => key.slot.right).max() else 0
+  x = exact_edge(slot.left - leftmost, rightmost - leftmost, size.width)
+  y = exact_edge(slot.row, picture.rows, size.height)
+  Area {
+    x,
+    y,
+    width: exact_edge(slot.right - leftmost, rightmost - leftmost, size.width) - x,
+    height: exact_edge(slot.row + 1, picture.rows, size.height) - y,
+  }
+}
+
+// There's one region for each key, and it's where that key was drawn.
+pub spec fn are_as_drawn(regions: [Region], picture: Picture, size: ScreenSize) -> Bool {
+  regions.size == picture.keys.size
+    and every at, key in picture.keys { fills(regions[at], stretched(picture, size, key.slot)) }
+}
+
+spec fn fills(region: Region, area: Area) -> Bool {
+  (region.x, region.y, region.width, region.height) == (area.x, area.y, area.width, area.height)
+}
+
 // Returns a region for each key, in the picture's order. The picture is stretched to fill the size,
 // without any margin that's to the left of all its rows.
 pub fn scale(picture: Picture, size: ScreenSize) -> List<Region> {
-  claim if succeeds { result.size == picture.keys.size }
+  claim if succeeds { are_as_drawn(result, picture, size) }
   claim if succeeds {
     every region in result { fits(region, size) }
   }
@@ -47,6 +74,13 @@ pub fn scale(picture: Picture, size: ScreenSize) -> List<Region> {
     every j in 0..result.size {
       every i in 0..j { are_apart(result[i], result[j]) }
     }
+  }
+
+  // A size is only refused for a key that would get no pixels.
+  claim if fails TooSmall { key: at } {
+    picture.keys.get(at) is some(key)
+      and (stretched(picture, size, key.slot).width == 0
+        or stretched(picture, size, key.slot).height == 0)
   }
 
   // A pixel for each column and row of the picture is always enough.
@@ -60,10 +94,7 @@ pub fn scale(picture: Picture, size: ScreenSize) -> List<Region> {
   var regions = List<Region>()
   for index, key in picture.keys {
     invariant every i in 0..index {
-      regions[i].x + regions[i].width
-          == exact_edge(picture.keys[i].slot.right - margin, columns, size.width)
-        and regions[i].y + regions[i].height
-          == exact_edge(picture.keys[i].slot.row + 1, picture.rows, size.height)
+      fills(regions[i], stretched(picture, size, picture.keys[i].slot))
     }
 
     x = edge(key.slot.left - margin, columns, size.width)
