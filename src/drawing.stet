@@ -4,7 +4,8 @@ import ./keyboard { Action, Key, Keyboard, Layer }
 import ./picture { DrawnKey, Picture }
 
 // `picture` is the main layer's. It says where the keys of every layer are.
-pub data Drawing { picture: Picture, keyboard: Keyboard }
+pub type Drawing { pub readonly picture: Picture, pub readonly keyboard: Keyboard }
+  claim every layer in @keyboard.layers { layer.keys.size == @picture.keys.size }
 
 // Why a drawing can't be used. Lines and columns count from 1.
 pub data Rejection { line: Int, column: Int? = none, message: Text }
@@ -31,10 +32,6 @@ type Draft {
 }
 
 pub fn read(text: Str) -> Drawing {
-  claim if succeeds {
-    every layer in result.keyboard.layers { layer.keys.size == result.picture.keys.size }
-  }
-
   var draft = Draft {}
   for index, line in text.lines() { draft.add_line(line, index + 1) }
   main = draft.sections.first() else fail Rejection { line: 1, message: "there are no layers" }

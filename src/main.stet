@@ -34,6 +34,10 @@ fn read_file(path: Path) -> Text {
 }
 
 fn make_report(options: Options) -> Report {
+  claim if succeeds {
+    result.size == options.size and result.lists.size == options.lists.size
+  }
+
   text = read_file(options.drawing.path())
   drawn = drawing.read(text) catch rejection {
     column = if rejection.column is some(number) { ":{number}" } else { "" }

@@ -21,6 +21,7 @@ pub type Report {
   pub readonly characters: Characters,
   pub readonly lists: List<WordList> = [],
 }
+  claim every layer in @keyboard.layers { layer.keys.size == @regions.size }
   claim every region in @regions { regions.fits(region, @size) }
   claim every j in 0..@regions.size {
     every i in 0..j { regions.are_apart(@regions[i], @regions[j]) }
@@ -44,6 +45,14 @@ spec fn is_right(keyboard: Keyboard, word: Word) -> Bool {
 }
 
 pub fn Report.new(drawing: Drawing, size: ScreenSize) -> Report {
+  claim succeeds == (regions.scale(drawing.picture, size) succeeds)
+  claim if succeeds {
+    result.size == size
+      and result.keyboard == drawing.keyboard
+      and result.lists.is_empty()
+      and regions.are_as_drawn(result.regions, drawing.picture, size)
+  }
+
   Report {
     size,
     regions: regions.scale(drawing.picture, size),
@@ -52,10 +61,29 @@ pub fn Report.new(drawing: Drawing, size: ScreenSize) -> Report {
   }
 }
 
+spec fn word_on(line: Str) -> Text { unicode.nfc(unicode.trim(line)) }
+
+// There's one word for each of the first `count` lines that isn't blank, in the same order.
+spec fn are_words_of(words: [Word], lines: [Str], count: Int) -> Bool {
+  words.map(word => word.line - 1) == range_list(0, count)
+      .filter(at => lines.get(at) is some(line) and not word_on(line).is_empty())
+    and every word in words {
+      lines.get(word.line - 1) is some(line) and word.text == word_on(line)
+    }
+}
+
 // A list has a word or a phrase on each line.
 pub fn Report.add_list(edit self, name: Str, contents: Str) {
+  claim identical(self, Report { ..old self, lists: @lists })
+  claim @lists.last() is some(added)
+    and @lists == old @lists + [added]
+    and added.name == name
+    and are_words_of(added.words, contents.lines(), contents.lines().size)
+
   var words = List<Word>()
   for index, line in contents.lines() {
+    invariant are_words_of(words, contents.lines(), index)
+
     text = unicode.nfc(unicode.trim(line))
     if text.is_empty() { continue }
     outcome: Outcome = match spelling.shortest_taps(@keyboard, text) {
@@ -72,6 +100,10 @@ pub fn Report.add_list(edit self, name: Str, contents: Str) {
 pub fn Report.word_count(self) -> Int { @lists.sum(list => list.words.size) }
 
 pub fn Report.impossible_count(self) -> Int {
+  claim (result > 0) == any list in @lists {
+    any word in list.words { not can_be_typed(@keyboard.layers, word.text) }
+  }
+
   @lists.sum(list => list.words.count(word => word.outcome is :impossible(_)))
 }
 
