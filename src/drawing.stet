@@ -6,6 +6,14 @@ import ./picture { DrawnKey, Picture }
 // `picture` is the main layer's. It says where the keys of every layer are.
 pub type Drawing { pub readonly picture: Picture, pub readonly keyboard: Keyboard }
   claim every layer in @keyboard.layers { layer.keys.size == @picture.keys.size }
+  claim every layer in @keyboard.layers { has_clear_labels(layer) }
+
+// Keys with the same label do the same thing, so someone who is told a label may tap any of them.
+spec fn has_clear_labels(layer: Layer) -> Bool {
+  every a in layer.keys {
+    every b in layer.keys { a.label != b.label or a.action == b.action }
+  }
+}
 
 // Why a drawing can't be used. Lines and columns count from 1.
 pub data Rejection { line: Int, column: Int? = none, message: Text }
@@ -160,6 +168,10 @@ fn missing_key(section: Section, main: Section, at: Size) -> Rejection {
 }
 
 fn Draft.layer_of(self, section: Section) -> Layer {
+  claim if succeeds {
+    has_clear_labels(result) and result.keys.size == section.picture.keys.size
+  }
+
   after_typing = @find_layer(section.returns_to, section.line)
   keys = section.picture.keys.map(key => Key { label: key.label, action: @action_of(section, key) })
   Layer { name: section.name, keys, after_typing }

@@ -1,7 +1,7 @@
 // Writes a report for people to read.
 import printf
 import unicode
-import ./keyboard { Key, Keyboard, main_layer, next_layer }
+import ./keyboard { Key, Keyboard, Layer, layer_after, main_layer, next_layer }
 import ./report { Report, WordList }
 
 const word_columns = 16
@@ -107,10 +107,25 @@ fn untypable_list(untypable: Map<Text, Set<Text>>) -> Text {
   text
 }
 
-// Shows each key as it's labeled at the moment that it's tapped.
+// Each key's label at the moment that it's tapped, in brackets.
+spec fn labels_along(layers: [Layer], from: Int, taps: [Int]) -> [u8] {
+  tap = taps.first() else return []
+  layer = layers.get(from) else return []
+  key = layer.keys.get(tap) else return []
+  ['[']
+    + key.label.bytes
+    + [']']
+    + labels_along(layers, layer_after(layers, from, [tap]), taps[1..])
+}
+
 fn tap_labels(keyboard: Keyboard, taps: [Int]) -> Text {
+  claim result.bytes == labels_along(keyboard.layers, main_layer, taps)
+
   var text = "", layer: Size = main_layer
-  for tap in taps {
+  for at, tap in taps {
+    invariant text.bytes + labels_along(keyboard.layers, layer, taps[at..])
+      == labels_along(keyboard.layers, main_layer, taps)
+
     key = keyboard.layers[layer].keys[tap]
     text += "[{key.label}]"
     layer = next_layer(keyboard.layers, layer, key)
