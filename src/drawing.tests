@@ -1,3 +1,5 @@
+import ./model
+
 // Each layer's actions, for a drawing whose lines are separated by slashes.
 fn actions(lines: Str) -> List<List<Action>> {
   read(lines.replace("/", "\n")).keyboard.layers
@@ -45,6 +47,21 @@ test "layers with no way back are named" {
     == "3: layers x, y have no way back to layer abc"
   expect rejection("layer abc/[a]/layer x/[x]/layer y returns to abc/[y]/layer z returns to x/[z]")
     == "3: layers x, z have no way back to layer abc"
+}
+
+test "a random keyboard's rejection names just the layers with no way back" (seed: u64) {
+  for sketch in model.sketches(seed) {
+    (text, stranded) = (sketch.draw(), sketch.stranded_layers())
+    first = stranded.first() else {
+      expect rejection(text) == "accepted"
+      continue
+    }
+
+    index = text.lines().find("layer {sketch.heading(first)}") else panic("every layer is drawn")
+    names = stranded.map(layer => "l{layer}").join(", ")
+    subject = if stranded.size == 1 { "layer {names} has" } else { "layers {names} have" }
+    expect rejection(text) == "{index + 1}: {subject} no way back to layer l0"
+  }
 }
 
 test "other mistakes are reported at their line" {

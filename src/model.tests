@@ -1,0 +1,269 @@
+// Random keyboards, and a slow model of what they do. It's written from README.md and NOTES.md, and
+// shares no code with the program.
+import arrays
+import random { Rng }
+
+pub type Effect = nothing | types(Text) | opens(Int) | sends(Text)
+
+pub data Spot { row: Int, left: Int, right: Int }
+
+// `own` and `common` are the `key` lines under a layer, and those above all of them.
+pub data SketchLayer { labels: List<Text>, own: Map<Text, Effect>, returns_to: Int }
+pub data Sketch { spots: List<Spot>, common: Map<Text, Effect>, layers: List<SketchLayer> }
+
+// What a pupil sees.
+pub data Screen { text: Text = "", layer: Int = 0 }
+
+// Few, so that keys often repeat and sequences tie.
+const labels: List<Text> = ["a", "a", "b", "b", "é", "あ", "[", "]", "", "ab", "up", "a b"]
+const texts: List<Text> = ["a", "b", "é", "ab", "ba", " "]
+
+// Generated values lean toward the smallest, and those keyboards can type next to nothing. So a
+// test's parameter is just a seed.
+pub fn sketches(seed: u64) -> List<Sketch> {
+  var rng = random.new(seed)
+  List.filled_by(8, _ => random_sketch(edit rng))
+}
+
+fn random_sketch(edit rng: Rng) -> Sketch {
+  var sketch = Sketch { spots: random_spots(edit rng), common: Map(), layers: [] }
+  layer_count = rng.between(1, 5)
+  for number in 0..layer_count {
+    drawn = sketch.spots.map(_ => copy labels[rng.below(labels.size)])
+    var own = Map<Text, Effect>()
+    for label in Set.of(drawn) {
+      if label == "" or (label.char_count() == 1 and rng.chance(0.7)) { continue }
+      effect = random_effect(edit rng, layer_count)
+      if rng.chance(0.5) { own[label] = effect } else { sketch.common[label] = effect }
+    }
+
+    returns_to = if rng.chance(0.5) { number } else { rng.below(layer_count) }
+    sketch.layers.push(SketchLayer { labels: drawn, own, returns_to })
+  }
+
+  sketch
+}
+
+// Staggered rows of keys, with gaps and different widths. Each key has room for any label.
+fn random_spots(edit rng: Rng) -> List<Spot> {
+  var spots = List<Spot>()
+  for row in 0..rng.between(1, 3) {
+    var right = 0
+    for _ in 0..rng.between(1, 4) {
+      left = right + rng.below(3)
+      right = left + rng.between(5, 9)
+      spots.push(Spot { row, left, right })
+    }
+  }
+
+  spots
+}
+
+fn random_effect(edit rng: Rng, layer_count: Int) -> Effect {
+  match rng.below(8) {
+    0 => :sends("undo")
+    1..=2 => :types(texts[rng.below(texts.size)])
+    else => :opens(rng.below(layer_count))
+  }
+}
+
+pub fn Sketch.draw(self) -> Text {
+  var text = key_lines(@common)
+  for number, layer in @layers {
+    text += "layer {@heading(number)}{@picture(layer)}\n{key_lines(layer.own)}"
+  }
+
+  text
+}
+
+pub fn Sketch.heading(self, number: Int) -> Text {
+  other = @layers[number].returns_to
+  if other == number { "l{number}" } else { "l{number} returns to l{other}" }
+}
+
+fn Sketch.picture(self, layer: SketchLayer) -> Text {
+  var text = "", previous = Spot { row: -1, left: 0, right: 0 }
+  for at, spot in @spots {
+    text += if spot.row == previous.row {
+      " ".repeat(spot.left - previous.right)
+    } else {
+      "\n" + " ".repeat(spot.left)
+    }
+
+    label = layer.labels[at]
+    columns = if label == "あ" { 2 } else { label.char_count() }
+    padding = spot.right - spot.left - 2 - columns
+    text += "[{" ".repeat(padding / 2)}{label}{" ".repeat(padding - padding / 2)}]"
+    previous = spot
+  }
+
+  text
+}
+
+fn key_lines(effects: Map<Text, Effect>) -> Text {
+  effects.map((label, effect) => "key {describe(label, effect)}\n").join("")
+}
+
+pub fn describe(label: Str, effect: Effect) -> Text {
+  match effect {
+    :nothing => panic("a blank key has no `key` line")
+    :types(text) => "[{label}] types \"{text}\""
+    :opens(layer) => "[{label}] opens l{layer}"
+    :sends(command) => "[{label}] sends {command}"
+  }
+}
+
+// Each key's x, y, width and height on a screen of this size.
+pub fn Sketch.boxes(self, width: Int, height: Int) -> List<[Int; 4]> {
+  edges = @spots.flat_map(spot => [spot.left, spot.right]).sorted()
+  (margin, end, rows) = (edges[0], edges[edges.size - 1], @spots[@spots.size - 1].row + 1)
+  @spots.map(spot => {
+    [left, right] =
+      arrays.map([spot.left, spot.right], edge => (edge - margin) * width / (end - margin))
+    (top, bottom) = (spot.row * height / rows, (spot.row + 1) * height / rows)
+    [left, top, right - left, bottom - top]
+  })
+}
+
+pub fn Sketch.effect(self, layer: Int, label: Str) -> Effect {
+  if label == "" { return :nothing }
+  @layers[layer].own.get(label) else @common.get(label) else :types(label)
+}
+
+pub fn Sketch.press(self, screen: Screen, label: Str) -> Screen {
+  match @effect(screen.layer, label) {
+    :types(text) => Screen { text: screen.text + text, layer: @layers[screen.layer].returns_to }
+    :opens(layer) => Screen { ..screen, layer }
+    :nothing | :sends(_) => screen
+  }
+}
+
+// The layers that any taps lead to. None is further away than there are layers.
+pub fn Sketch.layers_after(self, from: Int) -> Set<Int> {
+  var found = Set.of([from])
+  for _ in @layers {
+    for layer in found.keys() {
+      for label in @layers[layer].labels { found.add(@press(Screen { layer }, label).layer) }
+    }
+  }
+
+  found
+}
+
+pub fn Sketch.layer_numbers(self) -> List<Int> {
+  List.filled_by(@layers.size, number => Int(number))
+}
+
+pub fn Sketch.stranded_layers(self) -> List<Int> {
+  @layer_numbers().filter(layer => not @layers_after(layer).has(0))
+}
+
+pub fn usable_sketches(seed: u64) -> List<Sketch> {
+  sketches(seed).filter(sketch => sketch.stranded_layers().is_empty())
+}
+
+// What the keys of these layers type, once each.
+pub fn Sketch.texts_on(self, numbers: [Int]) -> List<Text> {
+  typed = numbers.flat_map(
+    layer => @layers[layer].labels.map(label => @press(Screen { layer }, label).text)
+  )
+  Set.of(typed.filter(text => text != "")).keys()
+}
+
+pub fn Sketch.reachable_texts(self) -> List<Text> { @texts_on(@layers_after(0).keys()) }
+
+const longest_word = 3
+
+// The fewest taps for every short text that can be typed. Of those, the one with earlier keys.
+pub fn Sketch.best_taps(self) -> Map<Text, List<Int>> {
+  var best = Map<Text, List<Int>>(), ways = Map<Screen, List<Int>>(), changed = Set.of([Screen {}])
+  ways[Screen {}] = []
+  while not changed.is_empty() {
+    for screen in replace(edit changed, Set()) {
+      // The later keys go first, so that only the comparison can settle a tie.
+      for tap, label in reverse @layers[screen.layer].labels {
+        (after, taps) = (@press(screen, label), ways[screen] + [Int(tap)])
+        if after.text.char_count() > longest_word or not beats(taps, ways.get(after)) { continue }
+        if beats(taps, best.get(after.text)) { best[after.text] = taps }
+        ways[after] = taps
+        changed.add(after)
+      }
+    }
+  }
+
+  best
+}
+
+fn beats(taps: List<Int>, known: read List<Int>?) -> Bool {
+  other = known else return true
+  taps.size < other.size or (taps.size == other.size and taps < other)
+}
+
+pub fn short_words() -> List<Text> {
+  var words: List<Text> = ["a", "b", "é"], at = 0
+  while words[at].char_count() < longest_word {
+    for letter in ["a", "b", "é"] { words.push(words[at] + letter) }
+    at += 1
+  }
+
+  // The last of these is a repeat.
+  words + ["a b", "[]", "]a[", "あb", "ab"]
+}
+
+// The letters that are left once each of these texts is crossed out, wherever the word has it.
+pub fn missing_letters(word: Str, provided: [Text]) -> List<Text> {
+  letters = word.char_list().map(letter => "{letter}")
+  var left = copy letters
+  for start in 0..letters.size {
+    for end in start + 1..=letters.size {
+      if not provided.has(letters[start..end].join("")) { continue }
+      for at in start..end { left[at] = "" }
+    }
+  }
+
+  Set.of(left.filter(letter => letter != "")).keys()
+}
+
+// Each character that can't be typed, and the short words that need it.
+pub fn Sketch.untypable(self, best: Map<Text, List<Int>>) -> Map<Text, List<Text>> {
+  reachable = @reachable_texts()
+  var needed_by = Map<Text, List<Text>>()
+  for word in short_words() {
+    for letter in missing_letters(word, reachable) {
+      needed_by.get_or_insert(letter, []).push_unique(word)
+    }
+  }
+
+  for text in @texts_on(@layer_numbers()) {
+    if not reachable.has(text) and not best.has(text) { _ = needed_by.get_or_insert(text, []) }
+  }
+
+  needed_by
+}
+
+// The same keyboard, with its keys numbered from the other end.
+fn Sketch.backward(self) -> Sketch {
+  Sketch {
+    ..self,
+    layers: @layers.map(layer => SketchLayer { ..layer, labels: layer.labels.reversed() }),
+  }
+}
+
+test "the random keyboards often have each thing that's worth comparing" {
+  usable = List.filled_by(25, seed => u64(seed)).flat_map(usable_sketches)
+  expect 100 <= usable.size <= 180  // Of 200, so some are rejected too.
+  expect usable.count(sketch => sketch.layers_after(0).size >= 3) >= 10
+  expect usable.count(sketch => sketch.layers_after(0).size < sketch.layers.size) >= 10
+  expect usable.count(sketch => sketch.common.any((_, effect) => effect is :sends(_))) >= 10
+
+  overriding = usable.count(
+    sketch => sketch.layers.any(layer => layer.own.any((label, _) => sketch.common.has(label)))
+  )
+  tied = usable.count(sketch => {
+    latest = sketch.backward().best_taps()
+    sketch.best_taps()
+      .any((text, taps) => taps != latest[text].map(tap => sketch.spots.size - 1 - tap))
+  })
+
+  expect overriding >= 10 and tied >= 10
+}
