@@ -1,6 +1,6 @@
 // Everything that the command has to say, whichever format it's written in.
 import unicode
-import ./characters { Characters, is_accounted_for, is_missing }
+import ./characters { Characters, has_reachable_key, is_accounted_for, is_missing }
 import ./drawing { Drawing }
 import ./keyboard { Keyboard }
 import ./regions { Region, ScreenSize }
@@ -121,7 +121,12 @@ spec fn lacks(word: Word, character: Text) -> Bool {
 // The characters that can't be typed. One that's only drawn on a layer that can't be reached is
 // listed even if no word needs it.
 pub fn Report.untypable(self) -> NeededBy {
-  claim every character, _ in result { not can_be_typed(@keyboard.layers, character) }
+  // Nobody is sent to add a key that pupils already have.
+  claim every character, _ in result {
+    not can_be_typed(@keyboard.layers, character)
+      and not has_reachable_key(@keyboard.layers, character)
+  }
+
   claim every character: Text {
     result.has(character)
       == (@characters.reach.get(character) == :unreachable or any list in @lists {
