@@ -176,9 +176,7 @@ fn Characters.longest_key_at(self, word: Str, at: Int) -> Int {
 
     text = word.slice(at, at + size) else continue
     if @reach.get(text) is some(reach) and reach is not :unreachable {
-      prove appears_at(word, text, at)
       proof typed_text_is_provided(@layers, word, text, at)
-      proof key_provides(@layers, word, text, at)
       longest = max(longest, size)
     }
   }

@@ -82,9 +82,10 @@ pub fn Keyboard.reachable_layers(self) -> List<Bool> {
   claim every layer in 0..@layers.size { result[layer] == can_be_shown(@layers, layer) }
 
   var reached = List.filled(@layers.size, false), waiting: List<Size> = [main_layer]
-  proof main_is_shown(@layers)
   while waiting.pop() is some(from) {
     invariant every layer in waiting { layer < @layers.size and can_be_shown(@layers, layer) }
+
+    // These are why no layer is missed, once none is waiting.
     invariant reached[main_layer] or waiting.has(main_layer)
     invariant every layer in 0..@layers.size {
       if reached[layer] {
@@ -96,7 +97,6 @@ pub fn Keyboard.reachable_layers(self) -> List<Bool> {
     reached[from] = true
     spec earlier = waiting
     for tap, key in @layers[from].keys {
-      invariant every layer in waiting { layer < @layers.size and can_be_shown(@layers, layer) }
       invariant every layer in earlier { waiting.has(layer) }
       invariant every done in 0..tap {
         waiting.has(next_layer(@layers, from, @layers[from].keys[done]))

@@ -82,8 +82,6 @@ pub fn Report.add_list(edit self, name: Str, contents: Str) {
 
   var words = List<Word>()
   for index, line in contents.lines() {
-    invariant are_words_of(words, contents.lines(), index)
-
     text = unicode.nfc(unicode.trim(line))
     if text.is_empty() { continue }
     outcome: Outcome = match spelling.shortest_taps(@keyboard, text) {

@@ -118,7 +118,6 @@ fn advance(
 
     for tap in 0..layers[from.layer].keys.size {
       invariant extends(old arrivals, arrivals, found, depth + 1)
-      invariant can_be_retraced(layers, word, arrivals)
       invariant every i in 0..at { is_explored(layers, word, arrivals, frontier[i], depth) }
       invariant every done in 0..tap { is_followed(layers, word, arrivals, from, done, depth) }
 

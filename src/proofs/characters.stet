@@ -12,22 +12,12 @@ spec fn is_provided_to(layers: [Layer], word: [u8], at: Int, end: Int) -> Bool {
   }
 }
 
-proof fn key_provides(layers: [Layer], word: [u8], text: Text, start: Int) {
-  require appears_at(word, text, start)
-  claim if has_reachable_key(layers, text) {
-    every at in start..start + text.size { is_provided(layers, word, at) }
-  }
-
-  prove every at in start..start + text.size { covers(word, text, at) }
-}
-
 proof fn typed_text_is_provided(layers: [Layer], word: [u8], text: [u8], start: Int) {
   require appears_at(word, text, start)
   claim if can_be_typed(layers, text) {
     every at in start..start + text.size { is_provided(layers, word, at) }
   }
 
-  keyboard.main_is_shown(layers)
   prove every route: Route {
     if spells(layers, main_layer, route.taps, text) {
       every at in start..start + text.size { is_provided(layers, word, at) }
@@ -48,7 +38,6 @@ proof fn taps_provide(layers: [Layer], from: Int, taps: [Int], word: [u8], text:
     next = keyboard.layer_after(layers, from, [tap])
     if layers[from].keys[tap].action is :types(typed) {
       prove has_key(layers[from], typed)
-      key_provides(layers, word, typed, start)
       taps_provide(layers, next, taps[1..], word, text[typed.size..], start + typed.size)
     } else {
       taps_provide(layers, next, taps[1..], word, text, start)

@@ -59,18 +59,11 @@ proof fn stays_reached(layers: [Layer], reached: [Bool], from: Int, taps: [Int])
   claim reached.get(layer_after(layers, from, taps)) == true
 }
 
-pub proof fn main_is_shown(layers: [Layer]) {
-  claim can_be_shown(layers, main_layer)
-
-  leads_by(layers, main_layer, main_layer, Route { taps: [] })
-}
-
 pub proof fn next_is_shown(layers: [Layer], from: Int, tap: Int) {
   require can_be_shown(layers, from)
   claim can_be_shown(layers, layer_after(layers, from, [tap]))
 
   next = layer_after(layers, from, [tap])
-  leads_by(layers, from, next, Route { taps: [tap] })
   prove every route: Route {
     if layer_after(layers, main_layer, route.taps) == from { can_be_shown(layers, next) }
   } by {
