@@ -6,6 +6,7 @@ SPEC.md is a short brief, so these were decided here.
 - **What does a drawing look like?** Each line is a row of keys in brackets, as README.md describes. A key can be wide, but not taller than its row.
 - **May layers have keys in different places?** No. Keys are matched by position, so all layers share one set of touch regions, and a picture that doesn't line up with the first is rejected.
 - **Does typing count as a way back to the main keyboard?** Yes, on a layer that returns by itself after one character, as a shift layer does.
+- **May a word's taps include a command?** No, since only the tablet knows what one does. So "qu" and then backspace doesn't count as a way to type "q".
 - **Is "é" the same word however it's encoded?** Words and keys are both put in Unicode's composed form (NFC), and then compared exactly. So "e" followed by a key for a lone combining accent doesn't count as typing "é".
 
 ## Rules that must always hold
@@ -20,8 +21,8 @@ SPEC.md is a short brief, so these were decided here.
 - Every word starts on the main layer, and may end on any. If sequences tie, the one with earlier keys wins.
 - Words are matched with their case and punctuation, so ’ isn't '. Spaces around a word and blank lines are dropped, and a repeated word is reported each time. A list has no comments.
 - Blank keys and commands leave the layer as it is, even one that returns after typing.
-- A layer that nothing opens is accepted if it has a way back. Characters that are only on it are listed as untypable, but only a word that needs one makes the exit code 1.
-- A key such as "qu" provides its letters only together. A word can be impossible with no character missing, if its keys can't be tapped in that order.
+- A layer that nothing opens is accepted if it has a way back. Characters that are only on it are listed as untypable unless other keys spell them, but only a word that needs one makes the exit code 1.
+- A key such as "qu" provides its letters only together, so "q" is listed as untypable if a word needs it alone. A word can be impossible with no character missing, if its keys can't be tapped in that order.
 - The picture is stretched to fill the size, without any margin to the left of all its rows. Rows share the height evenly, edges are rounded down, and a gap belongs to no key.
 - Columns are counted as a terminal shows them: two for あ or an emoji, and none for a combining accent. Keys run left to right in the file's order, even in a right-to-left script.
 - Blank lines and comments inside a picture aren't rows.
