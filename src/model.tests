@@ -1,6 +1,5 @@
 // Random keyboards, and a slow model of what they do. It's written from README.md and NOTES.md, and
 // shares no code with the program.
-import arrays
 import random { Rng }
 
 pub type Effect = nothing | types(Text) | opens(Int) | sends(Text)
@@ -118,8 +117,8 @@ pub fn Sketch.boxes(self, width: Int, height: Int) -> List<[Int; 4]> {
   edges = @spots.flat_map(spot => [spot.left, spot.right]).sorted()
   (margin, end, rows) = (edges[0], edges[edges.size - 1], @spots[@spots.size - 1].row + 1)
   @spots.map(spot => {
-    [left, right] =
-      arrays.map([spot.left, spot.right], edge => (edge - margin) * width / (end - margin))
+    left = (spot.left - margin) * width / (end - margin)
+    right = (spot.right - margin) * width / (end - margin)
     (top, bottom) = (spot.row * height / rows, (spot.row + 1) * height / rows)
     [left, top, right - left, bottom - top]
   })
