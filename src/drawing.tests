@@ -120,6 +120,12 @@ test "a malformed key line is rejected" {
   expect rejection("key {rest}").starts_with("1: expected `key [LABEL]`")
 }
 
+test "a remark after a key's text isn't typed, even if it ends in a quote" {
+  remark = each(`  # was ".org"`, `#".org"`, ` or ".org"`)
+  expect rejection(`key [.com] types ".com"` + remark + "/layer main/[.com]")
+    .starts_with("1: expected `key [LABEL]`")
+}
+
 // Changes one byte of a valid drawing, or cuts it off there.
 test "a damaged drawing is read or rejected, without a panic" (position: u8, new_byte: u8?) {
   var input = copy `key [⇧] opens up/key [sp] types " "/layer main/[a][⇧]/ [sp]/layer up returns to main/key [x] sends y/[A][x]/ [ ]]`.bytes
