@@ -126,6 +126,45 @@ test "a remark after a key's text isn't typed, even if it ends in a quote" {
     .starts_with("1: expected `key [LABEL]`")
 }
 
+table Fragment | text: Str {
+  quote        | `"`
+  hash         | "#"
+  space        | " "
+  word         | "a"
+  key          | "[a]"
+  verb         | "opens"
+}
+
+test "a comment at the end of a line never changes the keyboard" (fragments: List<Fragment>) {
+  comment = " #" + fragments.map(fragment => fragment.text).join("")
+  lines: List<Text> = [
+    `key [sp] types " "`,
+    `key [q] types """`,
+    "key [<] sends undo",
+    "layer main",
+    "[sp][q][<][^]",
+    "key [^] opens up",
+    "layer up returns to main",
+    `[  ][#]["][ ]`,
+  ]
+  keyboard = read(lines.join("\n")).keyboard
+  for at in 0..lines.size {
+    var changed = copy lines
+    changed[at] += comment
+    drawn = read(changed.join("\n")) catch e {
+      expect e.line == at + 1
+      continue
+    }
+
+    expect drawn.keyboard.layers == keyboard.layers
+  }
+}
+
+test "a key's text can hold quotes, spaces and #" {
+  text = each(`"`, `""`, `#`, ` #`, `# "`, ` "`, `a"b`, `say "hi"`)
+  expect actions("key [a] types \"{text}\"/layer main/[a]") == [[:types(text)]]
+}
+
 // Changes one byte of a valid drawing, or cuts it off there.
 test "a damaged drawing is read or rejected, without a panic" (position: u8, new_byte: u8?) {
   var input = copy `key [⇧] opens up/key [sp] types " "/layer main/[a][⇧]/ [sp]/layer up returns to main/key [x] sends y/[A][x]/ [ ]]`.bytes
