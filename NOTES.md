@@ -28,4 +28,5 @@ SPEC.md is a short brief, so these were decided here.
 - Blank lines and comments inside a picture aren't rows.
 - A drawing is rejected if it has a tab, another control character or a direction mark in a row, a `key` line or a `layer` line.
 - A drawing is rejected if a label of several characters has no `key` line, or if no key uses a `key` line.
+- A comment needs a line of its own. A key's text may hold quotes, with no escapes, but it's rejected if one has a space or a # after it.
 - Only the first mistake in a drawing is reported, except that all the layers with no way back are named.

@@ -113,7 +113,7 @@ fn Draft.add_definition(edit self, text: Str, line: Int) {
   definitions[label] = Definition { line, meaning }
 }
 
-// Reads what follows the word `key`. Quoted text runs to the last quote, so it needs no escapes.
+// Reads what follows the word `key`.
 fn parse_definition(text: Str) -> (Text, Meaning)? {
   (inside, rest) = try picture.cut_key(text)
   label = picture.label_of(inside)
@@ -122,14 +122,19 @@ fn parse_definition(text: Str) -> (Text, Meaning)? {
   (verb, after_verb) = rest.trim().cut(' ')
   operand = unicode.nfc((try after_verb).trim())
   match verb {
-    "types" => {
-      typed = try (try operand.strip_prefix("\"")).strip_suffix("\"")
-      if typed.is_empty() { none } else { (label, :types(typed)) }
-    }
+    "types" => (label, :types(try unquote(operand)))
     "opens" if not operand.has(' ') => (label, :opens(operand))
     "sends" if not operand.has(' ') => (label, :sends(operand))
     else => none
   }
+}
+
+// The text runs to the last quote, so it needs no escapes. But an earlier quote with a space or a #
+// after it looks like the end, and what follows is more likely a remark than something to type.
+fn unquote(operand: Str) -> Str? {
+  text = try (try operand.strip_prefix(`"`)).strip_suffix(`"`)
+  if text.is_empty() or text.contains(`" `) or text.contains(`"#`) { return none }
+  text
 }
 
 fn Section.rejection_at(self, key: DrawnKey, take message: Text) -> Rejection {
