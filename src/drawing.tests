@@ -135,7 +135,7 @@ table Fragment | text: Str {
   verb         | "opens"
 }
 
-test "a comment at the end of a line never changes the keyboard" (fragments: List<Fragment>) {
+test "a comment at the end of any line is rejected at that line" (fragments: List<Fragment>) {
   comment = " #" + fragments.map(fragment => fragment.text).join("")
   lines: List<Text> = [
     `key [sp] types " "`,
@@ -147,16 +147,11 @@ test "a comment at the end of a line never changes the keyboard" (fragments: Lis
     "layer up returns to main",
     `[  ][#]["][ ]`,
   ]
-  keyboard = read(lines.join("\n")).keyboard
+  expect rejection(lines.join("/")) == "accepted"
   for at in 0..lines.size {
     var changed = copy lines
     changed[at] += comment
-    drawn = read(changed.join("\n")) catch e {
-      expect e.line == at + 1
-      continue
-    }
-
-    expect drawn.keyboard.layers == keyboard.layers
+    expect rejection(changed.join("/")).starts_with("{at + 1}:")
   }
 }
 
