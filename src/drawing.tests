@@ -20,6 +20,10 @@ test "keys are matched across pictures by position" {
     == [[:types("a"), :types("b"), :types("c")], [:types("A"), :types("B"), :blank]]
 }
 
+test "a key that's filled with a wide or no-break space is blank" {
+  expect actions("layer main/[あ][\u{3000}][ \u{a0} ]") == [[:types("あ"), :blank, :blank]]
+}
+
 test "a layer stays after typing, unless it returns to another" {
   layers =
     read("layer main\n[a]\nlayer x returns to y\n[x]\nlayer y returns to main\n[y]").keyboard.layers
