@@ -24,6 +24,10 @@ test "a key that's filled with a wide or no-break space is blank" {
   expect actions("layer main/[あ][\u{3000}][ \u{a0} ]") == [[:types("あ"), :blank, :blank]]
 }
 
+test "a key line can still type such a space" {
+  expect actions("key [_] types \"\u{a0}\"/layer main/[_]") == [[:types("\u{a0}")]]
+}
+
 test "a layer stays after typing, unless it returns to another" {
   layers =
     read("layer main\n[a]\nlayer x returns to y\n[x]\nlayer y returns to main\n[y]").keyboard.layers

@@ -68,7 +68,7 @@ pub fn cut_key(text: Str) -> (Str, Str)? {
   (inside, try rest)
 }
 
-pub fn label_of(inside: Str) -> Text { unicode.nfc(inside.trim()) }
+pub fn label_of(inside: Str) -> Text { unicode.nfc(unicode.trim(inside)) }
 
 // Makes a picture from its rows.
 pub fn Picture.of(lines: [Str]) -> Picture {

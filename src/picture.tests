@@ -10,6 +10,7 @@ test "wide keys, gaps and staggered rows keep their columns" {
 
 test "a label is trimmed, and may be blank" {
   expect labels("[ q ][caps lock ][   ][]") == ["q", "caps lock", "", ""]
+  expect labels("[\u{3000}あ\u{3000}][\u{a0}q ]") == ["あ", "q"]
 }
 
 test "a bracket can be a label" {
