@@ -39,6 +39,10 @@ test "comments, blank lines, CR LF and a byte order mark are ignored" {
     == [[:types("a"), :types("#")]]
 }
 
+test "a comment ends with its line, even if that's at a lone CR" {
+  expect actions("# Keys\rkey [⌫] sends backspace/layer main/[⌫]") == [[:sends("backspace")]]
+}
+
 test "a picture that doesn't line up with the main one is rejected" {
   start = "layer main/[a][b]/ [c]/layer up returns to main"
   expect rejection("{start}/[A][B ]/ [C]") == "5:4: [B] doesn't line up with a key of layer main"

@@ -72,6 +72,22 @@ test "each word's taps are printed" with scenarios {
   })
 }
 
+test "a list from an older Mac, or two that were joined, has the same words" with scenarios {
+  contents = each("ab\rba\r", "\u{feff}ab\r\n\u{feff}ba\r\n", "ab\u{2028}ba")
+  words = """
+    Words in one
+      ab                [a][b]
+      ba                [b][a]
+
+    2 of 2 words can be typed.
+
+    """
+  with_tool(() => {
+    write_file("one", contents)
+    expect run_command("keys one -s 120x40") == CommandResult { stdout: "{small_layout}\n{words}" }
+  })
+}
+
 test "words and characters that can't be typed are listed, and the exit code is 1" with scenarios {
   words = """
     Words in one
