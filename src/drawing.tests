@@ -76,6 +76,18 @@ test "a random keyboard's rejection names just the layers with no way back" (see
   }
 }
 
+test "a drawing means the same, however it was saved" (seed: u64) {
+  for sketch in model.sketches(seed) {
+    plain = "# A comment\n\n{sketch.draw()}"
+    saved = model.saved_another_way(plain, seed)
+    expect rejection(saved) == rejection(plain)
+    if sketch.stranded_layers().is_empty() {
+      expect read(saved).keyboard.layers == read(plain).keyboard.layers
+      expect read(saved).picture.keys == read(plain).picture.keys
+    }
+  }
+}
+
 test "other mistakes are reported at their line" {
   expect rejection("# Nothing") == "1: there are no layers"
   expect rejection("layer main") == "1: layer main has no picture"

@@ -99,6 +99,21 @@ fn Sketch.picture(self, layer: SketchLayer) -> Text {
   text
 }
 
+const line_endings: List<Text> = ["\n", "\r\n", "\r", "\u{2028}", "\u{2029}"]
+
+// The same lines, as if they were joined from files that different programs had saved.
+pub fn saved_another_way(text: Str, seed: u64) -> Text {
+  var rng = random.new(seed), saved = ""
+  for line in text.lines() {
+    marks = if rng.chance(0.7) { 0 } else { rng.between(1, 2) }
+
+    // The space keeps an empty line's LF from pairing up with a CR before it.
+    saved += "{"\u{feff}".repeat(marks)}{line} {line_endings[rng.below(line_endings.size)]}"
+  }
+
+  saved
+}
+
 fn key_lines(effects: Map<Text, Effect>) -> Text {
   effects.map((label, effect) => "key {describe(label, effect)}\n").join("")
 }
