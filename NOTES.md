@@ -21,6 +21,7 @@ SPEC.md is a short brief, so these were decided here.
 - Every word starts on the main layer, and may end on any. If sequences tie, the one with earlier keys wins.
 - Words are matched with their case and punctuation, so ’ isn't '. Spaces around a word and blank lines are dropped, and a repeated word is reported each time. A list has no comments.
 - A key that holds only spaces is blank, even if they're wide or no-break ones. Typing any space takes a `key` line.
+- In a list or a drawing, a line ends at LF, CR LF, CR, U+2028 or U+2029. A byte order mark is dropped from the start of any line, so files can be joined.
 - Blank keys and commands leave the layer as it is, even one that returns after typing.
 - A layer that nothing opens is accepted if it has a way back. Characters that are only on it are listed as untypable unless other keys spell them, but only a word that needs one makes the exit code 1.
 - A key such as "qu" provides its letters only together, so "q" is listed as untypable if a word needs it alone. A word can be impossible with no character missing, if its keys can't be tapped in that order.

@@ -2,6 +2,7 @@
 import unicode
 import ./keyboard { Action, Key, Keyboard, Layer }
 import ./picture { DrawnKey, Picture }
+import ./text_file
 
 // `picture` is the main layer's. It says where the keys of every layer are.
 pub type Drawing { pub readonly picture: Picture, pub readonly keyboard: Keyboard }
@@ -41,7 +42,7 @@ type Draft {
 
 pub fn read(text: Str) -> Drawing {
   var draft = Draft {}
-  for index, line in text.lines() { draft.add_line(line, index + 1) }
+  for index, line in text_file.lines(text) { draft.add_line(line, index + 1) }
   main = draft.sections.first() else fail Rejection { line: 1, message: "there are no layers" }
   var layers = List<Layer>()
   for section in draft.sections {

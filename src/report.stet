@@ -5,6 +5,7 @@ import ./drawing { Drawing }
 import ./keyboard { Keyboard }
 import ./regions { Region, ScreenSize }
 import ./spelling { are_quickest, can_be_typed }
+import ./text_file
 
 pub type Outcome =
   | taps(List<Int>)
@@ -78,10 +79,10 @@ pub fn Report.add_list(edit self, name: Str, contents: Str) {
   claim @lists.last() is some(added)
     and @lists == old @lists + [added]
     and added.name == name
-    and are_words_of(added.words, contents.lines(), contents.lines().size)
+    and are_words_of(added.words, text_file.lines(contents), text_file.lines(contents).size)
 
   var words = List<Word>()
-  for index, line in contents.lines() {
+  for index, line in text_file.lines(contents) {
     text = unicode.nfc(unicode.trim(line))
     if text.is_empty() { continue }
     outcome: Outcome = match spelling.shortest_taps(@keyboard, text) {
