@@ -175,6 +175,37 @@ test "--json writes the same report for a program" with scenarios {
   })
 }
 
+const school_drawing: [u8] = embed "../examples/school.txt"
+const class_list: [u8] = embed "../examples/class-4.txt"
+
+test "the example in README.md gives the taps that it shows" with scenarios {
+  ending = """
+    Words in class
+      because           [b][e][c][a][u][s][e]
+      Monday            [⇧][M][o][n][d][a][y]
+      don't             [d][o][n]['][t]
+      ice cream         [i][c][e][space][c][r][e][a][m]
+      café              [c][a][f][áé][é]
+      garçon            [g][a][r][áé][ç][o][n]
+      mañana            [m][a][áé][ñ][a][n][a]
+      ¿Qué?             [123][¿][abc][⇧][Q][u][áé][é][123][?]
+      1066              [123][1][0][6][6]
+      sœur              can't be typed: no key for "œ"
+
+    Characters that can't be typed
+      "œ"  U+0153  needed by 1 word
+
+    9 of 10 words can be typed.
+
+    """
+  with_tool(() => {
+    write_file("school", school_drawing)
+    write_file("class", class_list)
+    run = run_command("school class --size 1000x320")
+    expect run.exit_code == 1 and run.stdout.ends_with(ending)
+  })
+}
+
 test "a list that can't be read isn't skipped" with scenarios {
   with_tool(() => {
     expect run_command("keys missing -s 120x40") == refusal("missing: no such file or folder")
