@@ -3,11 +3,13 @@
 ## Open questions about the spec
 SPEC.md is a short brief, so these were decided here.
 
-- **What does a drawing look like?** Each line is a row of keys in brackets, as README.md describes. A key can be wide, but not taller than its row.
+- **Does a letter followed by a separate accent key type the accented letter?** No. Words and keys are both put in Unicode's composed form (NFC), and then compared exactly. So "má" is called impossible on a Vietnamese keyboard with separate tone keys, and so is Tamil "கொ" on one with a key for each half of the vowel. If the tablets accept such text, this should change.
+- **Which way does a Hebrew or Arabic row run?** Left to right, in the file's order. An editor may show that row reversed, so a picture that looks right there gives a mirrored keyboard, with no warning.
+- **What's one missing character?** What a person sees as one. So if a Hindi keyboard lacks one vowel sign, each syllable that needs it is listed, and not the sign itself.
+- **What does a drawing look like?** Each line is a row of keys in brackets, as README.md describes. A key can be wide, but not taller than its row, so a tall Enter is two keys.
 - **May layers have keys in different places?** No. Keys are matched by position, so all layers share one set of touch regions, and a picture that doesn't line up with the first is rejected.
 - **Does typing count as a way back to the main keyboard?** Yes, on a layer that returns by itself after one character, as a shift layer does.
 - **May a word's taps include a command?** No, since only the tablet knows what one does. So "qu" and then backspace doesn't count as a way to type "q".
-- **Is "é" the same word however it's encoded?** Words and keys are both put in Unicode's composed form (NFC), and then compared exactly. So "e" followed by a key for a lone combining accent doesn't count as typing "é".
 
 ## Rules that must always hold
 1. A touch never lands on two keys: touch regions don't overlap.
@@ -26,7 +28,7 @@ SPEC.md is a short brief, so these were decided here.
 - A layer that nothing opens is accepted if it has a way back. Characters that are only on it are listed as untypable unless other keys spell them, but only a word that needs one makes the exit code 1.
 - A key such as "qu" provides its letters only together, so "q" is listed as untypable if a word needs it alone. A word can be impossible with no character missing, if its keys can't be tapped in that order.
 - The picture is stretched to fill the size, without any margin to the left of all its rows. Rows share the height evenly, edges are rounded down, and a gap belongs to no key.
-- Columns are counted as a terminal shows them: two for あ or an emoji, and none for a combining accent. Keys run left to right in the file's order, even in a right-to-left script.
+- Columns are counted as a terminal shows them: two for あ or an emoji, and none for a combining accent.
 - Blank lines and comments inside a picture aren't rows.
 - A drawing is rejected if it has a tab, another control character or a direction mark in a row, a `key` line or a `layer` line.
 - A drawing is rejected if a label of several characters has no `key` line, or if no key uses a `key` line.

@@ -55,17 +55,17 @@ With `--json`, the same report is one JSON object. Keys and layers are numbered 
 | `untypable` | Each `text` that can't be typed, and the words that it's `needed_by`. |
 
 ## What's proved, and what's tested
-The proofs hold for every input. "Typing" here starts on the main layer, and never uses a command such as backspace.
+The proofs hold for every input. "Typing" here starts on the main layer, and never uses a command such as backspace. It has to give the word's composed form (NFC), so "e" and then a separate accent key doesn't count as typing "é".
 
 | | Proved | Only tested |
 |-|-|-|
 | Touch regions | They never overlap. Each has at least one pixel, and is inside the requested size. Every layer has one key for each region. A region is where the main picture's key is, stretched to that size and rounded down. A size is only refused if a key would get no pixels. | Reading the size, and the keys' rows and columns. Naming the key in a refusal. |
 | Layers | Every layer of an accepted keyboard has a way back to the main one. A keyboard is only rejected for that when a layer has none, and the layers that are picked out are just those that have none. | Reading what each key does. Turning those layers into the message's names and line. |
-| Words | Each line of a list that isn't blank is in the report, in order, trimmed and in NFC. Its taps type exactly that word on the drawing's keyboard, and no shorter sequence does. A word is only called impossible if no sequence types it. | That earlier keys win a tie. The totals and the exit code. |
+| Words | Each line of a list that isn't blank is in the report, in order, trimmed and in NFC. Its taps type exactly that word on the drawing's keyboard, and no shorter sequence does. A word is only called impossible if no sequence types it. | Cutting a list into lines. That earlier keys win a tie. The totals and the exit code. |
 | Characters | The list has just the texts that are on keys. Each has its fewest taps, if any type it. Otherwise it's called unreachable exactly when no taps lead to a layer that has it. | Their order. |
 | What can't be typed | No taps type a listed character by itself, and no reachable key types just that. The list has every part of a word that no reachable key provides, and every unreachable text. Each entry is unreachable or holds such a part, and comes with just the words that it's missing from. | That words are cut into the characters that a person sees. Their order and code points. |
 | Labels | The labels for a sequence of taps are those that the keys show when they're tapped. Keys with the same label on one layer do the same thing. | Putting the labels beside the right word. |
 
-The proofs start from the keyboard once it's been read, and from a list's text. Apart from the labels, they stop at the report before it's written out, so reading files and writing text and JSON are only tested. They don't say that a run finishes: some indexes and sums are checked at run time, and would stop it with a panic.
+The proofs start from the keyboard once it's been read, and from a list's lines. Apart from the labels, they stop at the report before it's written out, so reading files and writing text and JSON are only tested. They don't say that a run finishes: some indexes and sums are checked at run time, and would stop it with a panic.
 
-The tests draw random keyboards of up to five layers, with staggered rows, commands and shared `key` lines. They play the JSON's taps on a pretend tablet, and follow the text's labels as a teacher would. Both reports, and any "no way back" rejection, are compared with a model that tries every tap (src/model.tests).
+The tests draw random keyboards of up to five layers, with staggered rows, commands and shared `key` lines. They play the JSON's taps on a pretend tablet, and follow the text's labels as a teacher would. Both reports, and any "no way back" rejection, are compared with a model that tries every tap (src/model.tests). Drawings and lists are also read with random line endings and byte order marks.
