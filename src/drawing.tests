@@ -150,6 +150,35 @@ test "a remark after a key's text isn't typed, even if it ends in a quote" {
     .starts_with("1: expected `key [LABEL]`")
 }
 
+test "a remark that's set off by a no-break or wide space is rejected" {
+  space = each("\u{a0}", "\u{3000}")
+  expect rejection("key [c] types \".com\"{space}# was \".org\"/layer main/[c]")
+    .starts_with("1: expected `key [LABEL]`")
+}
+
+test "a no-break or wide space isn't part of a command" {
+  space = each("\u{a0}", "\u{3000}")
+  expect actions("key [c] sends enter{space}/layer main/[c]") == [[:sends("enter")]]
+}
+
+test "no-break and wide spaces separate the words of key and layer lines" {
+  lines = [
+    "key\u{a0}[c]\u{3000}sends\u{a0}enter\u{3000}",
+    "key [_] types\u{3000}\"\u{a0}\"\u{a0}",
+    "key [+] opens #+=\u{a0}",
+    "layer\u{3000}main\u{a0}",
+    "[a][_][c][+]",
+    "layer #+=\u{a0}returns to\u{3000}main",
+    "[!][_][c][ ]",
+  ].join("\n")
+  expect actions(lines) == [
+    [:types("a"), :types("\u{a0}"), :sends("enter"), :opens(1)],
+    [:types("!"), :types("\u{a0}"), :sends("enter"), :blank],
+  ]
+  expect read(lines).keyboard.layers.map(layer => "{layer.name} {layer.after_typing}")
+    == ["main 0", "#+= 0"]
+}
+
 table Fragment | text: Str {
   quote        | `"`
   hash         | "#"
