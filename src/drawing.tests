@@ -76,15 +76,24 @@ test "a random keyboard's rejection names just the layers with no way back" (see
   }
 }
 
+fn expect_same_meaning(changed: Str, plain: Str) {
+  expect rejection(changed) == rejection(plain)
+  if rejection(plain) == "accepted" {
+    expect read(changed).keyboard.layers == read(plain).keyboard.layers
+    expect read(changed).picture.keys == read(plain).picture.keys
+  }
+}
+
 test "a drawing means the same, however it was saved" (seed: u64) {
   for sketch in model.sketches(seed) {
     plain = "# A comment\n\n{sketch.draw()}"
-    saved = model.saved_another_way(plain, seed)
-    expect rejection(saved) == rejection(plain)
-    if sketch.stranded_layers().is_empty() {
-      expect read(saved).keyboard.layers == read(plain).keyboard.layers
-      expect read(saved).picture.keys == read(plain).picture.keys
-    }
+    expect_same_meaning(model.saved_another_way(plain, seed), plain)
+  }
+}
+
+test "a drawing means the same, whatever spaces its key and layer lines have" (seed: u64) {
+  for sketch in model.sketches(seed) {
+    expect_same_meaning(model.spaced_another_way(sketch.draw(), seed), sketch.draw())
   }
 }
 
@@ -189,7 +198,7 @@ table Fragment | text: Str {
 }
 
 test "a comment at the end of any line is rejected at that line" (fragments: List<Fragment>) {
-  comment = " #" + fragments.map(fragment => fragment.text).join("")
+  comment = "#" + fragments.map(fragment => fragment.text).join("")
   lines: List<Text> = [
     `key [sp] types " "`,
     `key [q] types """`,
@@ -202,15 +211,44 @@ test "a comment at the end of any line is rejected at that line" (fragments: Lis
   ]
   expect rejection(lines.join("/")) == "accepted"
   for at in 0..lines.size {
-    var changed = copy lines
-    changed[at] += comment
-    expect rejection(changed.join("/")).starts_with("{at + 1}:")
+    for space in model.spaces.chars {
+      var changed = copy lines
+      changed[at] += "{space}{comment}"
+      expect rejection(changed.join("/")).starts_with("{at + 1}:")
+    }
   }
 }
 
 test "a key's text can hold quotes, spaces and #" {
   text = each(`"`, `""`, `#`, ` #`, `# "`, ` "`, `a"b`, `say "hi"`)
   expect actions("key [a] types \"{text}\"/layer main/[a]") == [[:types(text)]]
+}
+
+test "a key types a quoted space of any kind, unless it follows a quote" {
+  for space in model.spaces.chars {
+    text = "{space}a{space}\"b{space}"
+    expect actions("key [a] types \"{text}\"/layer main/[a]") == [[:types(unicode.nfc(text))]]
+    expect rejection("key [a] types \"a\"{space}b\"/layer main/[a]")
+      .starts_with("1: expected `key [LABEL]`")
+  }
+}
+
+test "an unusual space isn't an ordinary one in a label, a row or a line of its own" {
+  expect actions("key [a\u{a0}b] sends x/key [a b] sends y/layer main/[a\u{a0}b][a b]")
+    == [[:sends("x"), :sends("y")]]
+  for space in model.spaces.trim().chars {
+    expect rejection("layer main/[a]{space}[b]") == "2:4: only spaces can come between keys"
+    expect rejection("layer main/[a]{space}") == "2:4: only spaces can come between keys"
+    for rest in ["[a]", "# A comment", ""] {
+      expect rejection("layer main/{space}{rest}").starts_with("2: expected a row of keys")
+    }
+  }
+}
+
+test "a tab or another control character isn't a space" {
+  control = each("\t", "\u{b}", "\u{c}", "\u{85}")
+  line = each("key [a]{control}sends x", "key [a] sends x{control}", "{control}layer main")
+  expect rejection(line).ends_with("which a drawing can't hold")
 }
 
 // Changes one byte of a valid drawing, or cuts it off there.

@@ -114,6 +114,33 @@ pub fn saved_another_way(text: Str, seed: u64) -> Text {
   saved
 }
 
+// Every kind that's trimmed from a word, apart from control characters and line endings.
+pub const spaces = " \u{a0}\u{1680}\u{2000}\u{2001}\u{2002}\u{2003}\u{2004}\u{2005}\u{2006}\u{2007}\u{2008}\u{2009}\u{200a}\u{202f}\u{205f}\u{3000}"
+
+// The same drawing, with any spaces before, between and after the words of `key` and `layer` lines.
+pub fn spaced_another_way(text: Str, seed: u64) -> Text {
+  var rng = random.new(seed), spaced = ""
+  for line in text.lines() {
+    if line.starts_with("key") or line.starts_with("layer") {
+      // A ~ stands in for the space in a label or a text, which has to stay as it is.
+      for word in line.replace("[a b]", "[a~b]").replace(`" "`, `"~"`).words() {
+        spaced += random_spaces(edit rng) + word.replace("~", " ")
+      }
+
+      spaced += "{random_spaces(edit rng)}\n"
+    } else {
+      spaced += "{line}\n"
+    }
+  }
+
+  spaced
+}
+
+fn random_spaces(edit rng: Rng) -> Text {
+  kinds = spaces.char_list()
+  List.filled_by(rng.between(1, 2), _ => "{kinds[rng.below(kinds.size)]}").join("")
+}
+
 fn key_lines(effects: Map<Text, Effect>) -> Text {
   effects.map((label, effect) => "key {describe(label, effect)}\n").join("")
 }
