@@ -18,6 +18,7 @@ SPEC.md is a short brief, so these were decided here.
 4. There's no quicker way to type a word than the one in the report.
 5. A word is only reported as impossible if no taps at all would type it.
 6. A pupil is never stuck on a layer: a drawing is rejected if any layer has no way back to the main keyboard.
+7. A # remark after a complete `key` or `layer` line is rejected, whatever kind of space sets it off.
 
 ## Other rules that a user would notice
 - Every word starts on the main layer, and may end on any. If sequences tie, the one with earlier keys wins.
@@ -32,5 +33,6 @@ SPEC.md is a short brief, so these were decided here.
 - Blank lines and comments inside a picture aren't rows.
 - A drawing is rejected if it has a tab, another control character or a direction mark in a row, a `key` line or a `layer` line.
 - A drawing is rejected if a label of several characters has no `key` line, or if no key uses a `key` line.
-- A comment needs a line of its own. A key's text may hold quotes, with no escapes, but it's rejected if one has a space or a # after it.
+- A comment needs a line of its own. A key's text may hold quotes, with no escapes, but it's rejected if one has any kind of space or a # after it. Other quoted spaces are typed as written, in NFC like all of the text.
+- In a `key` or `layer` line, outside the label and the quoted text, every kind of space that's trimmed from a word counts as an ordinary one, unless it's a control character. A name may hold a #. Rows take only ordinary spaces between keys.
 - Only the first mistake in a drawing is reported, except that all the layers with no way back are named.

@@ -68,4 +68,4 @@ The proofs hold for every input. "Typing" here starts on the main layer, and nev
 
 The proofs start from the keyboard once it's been read, and from a list's lines. Apart from the labels, they stop at the report before it's written out, so reading files and writing text and JSON are only tested. They don't say that a run finishes: some indexes and sums are checked at run time, and would stop it with a panic.
 
-The tests draw random keyboards of up to five layers, with staggered rows, commands and shared `key` lines. They play the JSON's taps on a pretend tablet, and follow the text's labels as a teacher would. Both reports, and any "no way back" rejection, are compared with a model that tries every tap (src/model.tests). Drawings and lists are also read with random line endings and byte order marks.
+The tests draw random keyboards of up to five layers, with staggered rows, commands and shared `key` lines. They play the JSON's taps on a pretend tablet, and follow the text's labels as a teacher would. Both reports, and any "no way back" rejection, are compared with a model that tries every tap (src/model.tests). Drawings and lists are also read with random line endings and byte order marks, and `key` and `layer` lines with every kind of space and with remarks after them.

@@ -64,8 +64,8 @@ fn Draft.add_line(edit self, text: Str, line: Int) {
   }
 
   if content.starts_with("[") { return @add_row(text, line) }
-  match unicode.nfc(content).words().list() {
-    ["key", ..] => @add_definition(content.trim_prefix("key").trim(), line)
+  match unicode.words(unicode.nfc(content)) {
+    ["key", ..] => @add_definition(unicode.trim(content).trim_prefix("key"), line)
     ["layer", name] => @add_section(Section { name, line, returns_to: name })
     ["layer", name, "returns", "to", other] =>
       @add_section(Section { name, line, returns_to: other })
@@ -116,16 +116,15 @@ fn Draft.add_definition(edit self, text: Str, line: Int) {
 
 // Reads what follows the word `key`.
 fn parse_definition(text: Str) -> (Text, Meaning)? {
-  (inside, rest) = try picture.cut_key(text)
+  (inside, rest) = try picture.cut_key(unicode.trim(text))
   label = picture.label_of(inside)
   if label.is_empty() { return none }
 
-  (verb, after_verb) = rest.trim().cut(' ')
-  operand = unicode.nfc((try after_verb).trim())
-  match verb {
-    "types" => (label, :types(try unquote(operand)))
-    "opens" if not operand.has(' ') => (label, :opens(operand))
-    "sends" if not operand.has(' ') => (label, :sends(operand))
+  phrase = unicode.nfc(unicode.trim(rest))
+  match unicode.words(phrase) {
+    ["types", ..] => (label, :types(try unquote(unicode.trim(phrase.trim_prefix("types")))))
+    ["opens", layer] => (label, :opens(layer))
+    ["sends", command] => (label, :sends(command))
     else => none
   }
 }
@@ -134,7 +133,11 @@ fn parse_definition(text: Str) -> (Text, Meaning)? {
 // after it looks like the end, and what follows is more likely a remark than something to type.
 fn unquote(operand: Str) -> Str? {
   text = try (try operand.strip_prefix(`"`)).strip_suffix(`"`)
-  if text.is_empty() or text.contains(`" `) or text.contains(`"#`) { return none }
+  if text.is_empty() { return none }
+  for (at, c) in unicode.char_indices(text) {
+    if (c.is_space() or c == '#') and text[..at].ends_with(`"`) { return none }
+  }
+
   text
 }
 
