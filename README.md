@@ -20,6 +20,8 @@ Give it a drawing, any number of word lists, and the keyboard's size in pixels. 
 
     9 of 10 words can be typed.
 
+A missing character is one code point of the word's composed form (NFC), so the report names the key to add. Without a key for its vowel sign, फूल lacks just "ू". A composed letter such as "é" stays whole.
+
 It exits with 0 if every word can be typed, and with 1 if one can't. It exits with 2, and prints no report, if the drawing is rejected, a file can't be read as UTF-8, or the size is too small to give every key a pixel. It exits with 3 if the report couldn't be written.
 
 ## Drawing a keyboard
@@ -63,7 +65,7 @@ The proofs hold for every input. "Typing" here starts on the main layer, and nev
 | Layers | Every layer of an accepted keyboard has a way back to the main one. A keyboard is only rejected for that when a layer has none, and the layers that are picked out are just those that have none. | Reading what each key does. Turning those layers into the message's names and line. |
 | Words | Each line of a list that isn't blank is in the report, in order, trimmed and in NFC. Its taps type exactly that word on the drawing's keyboard, and no shorter sequence does. A word is only called impossible if no sequence types it. | Cutting a list into lines. That earlier keys win a tie. The totals and the exit code. |
 | Characters | The list has just the texts that are on keys. Each has its fewest taps, if any type it. Otherwise it's called unreachable exactly when no taps lead to a layer that has it. | Their order. |
-| What can't be typed | No taps type a listed character by itself, and no reachable key types just that. The list has every part of a word that no reachable key provides, and every unreachable text. Each entry is unreachable or holds such a part, and comes with just the words that it's missing from. | That words are cut into the characters that a person sees. Their order and code points. |
+| What can't be typed | No taps type a listed character by itself, and no reachable key types just that. A word is said to lack exactly those of its code points that no reachable key provides there. The list has just those and the unreachable texts, each with just the words that lack it. | Their order, that a word names each only once, and their U+ numbers. |
 | Labels | The labels for a sequence of taps are those that the keys show when they're tapped. Keys with the same label on one layer do the same thing. | Putting the labels beside the right word. |
 
 The proofs start from the keyboard once it's been read, and from a list's lines. Apart from the labels, they stop at the report before it's written out, so reading files and writing text and JSON are only tested. They don't say that a run finishes: some indexes and sums are checked at run time, and would stop it with a panic.

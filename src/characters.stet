@@ -1,7 +1,6 @@
 // Works out which characters a keyboard can type, and how each is reached.
 part proofs/characters
 
-import unicode
 import ./keyboard { Keyboard, Layer, Route, can_be_shown, main_layer }
 import ./spelling { are_quickest, can_be_typed, spells }
 
@@ -107,9 +106,10 @@ pub spec fn is_provided(layers: [Layer], word: [u8], at: Int) -> Bool {
   any text: Text { has_reachable_key(layers, text) and covers(word, text, at) }
 }
 
-// The word has this character in a place that no key provides, and no taps type it by itself.
+// This is one code point, which the word has in a place that no key provides. No taps type it by
+// itself.
 pub spec fn is_missing(layers: [Layer], word: [u8], character: [u8]) -> Bool {
-  not can_be_typed(layers, character) and any at in 0..word.size {
+  character.char_count() == 1 and not can_be_typed(layers, character) and any at in 0..word.size {
     covers(word, character, at) and not is_provided(layers, word, at)
   }
 }
@@ -119,20 +119,19 @@ pub spec fn is_accounted_for(layers: [Layer], word: [u8], missing: [Text], at: I
   is_provided(layers, word, at) or any character in missing { covers(word, character, at) }
 }
 
-// Returns the word's characters that no reachable key provides, once each.
+// Returns the word's code points that no reachable key provides, once each.
 pub fn Characters.missing_from(self, word: Str) -> List<Text> {
   claim every character in result { is_missing(@layers, word, character) }
   claim every at in 0..word.size { is_accounted_for(@layers, word, result, at) }
 
   var missing = Set<Text>(), start = 0, provided_to = 0
-
-  // Only a new Graphemes can be proved to give a character whenever there's text left.
-  while unicode.graphemes(word[start..]).first() is some(character) {
+  while start < word.size {
     invariant 0 <= start <= word.size
     invariant is_provided_to(@layers, word, start, provided_to)
     invariant every each in missing { is_missing(@layers, word, each) }
     invariant every i in 0..start { is_accounted_for(@layers, word, missing.keys(), i) }
 
+    character = word[start..].first_chars(1)
     prove appears_at(word, character, start)
     for at in start..start + character.size {
       invariant is_provided_to(@layers, word, at, provided_to)

@@ -23,15 +23,26 @@ test "a character that can only follow another isn't missing" {
   expect characters.missing_from("Aañ") == ["ñ"]
 }
 
-test "missing characters are whole, and listed once" {
+test "missing characters are single code points, and listed once" {
   characters = characters_of("layer main/[x][é][👍]")
-  expect characters.missing_from("èxéè👍🏽x\u{301}") == ["è", "👍🏽", "x\u{301}"]
-  expect characters.missing_from("🇫🇷🇪🇸🇫🇷") == ["🇫🇷", "🇪🇸"]
+  expect characters.missing_from("èxéè👍🏽x\u{301}") == ["è", "🏽", "\u{301}"]
+  expect characters.missing_from("🇫🇷🇪🇸🇫🇷") == ["🇫", "🇷", "🇪", "🇸"]
   expect characters_of("layer main/[x][\u{301}]").missing_from("x\u{301}").is_empty()
+}
+
+test "each missing part is named, but a composed letter stays whole" {
+  characters = characters_of("key [´] types \"\u{301}\"/layer main/[m][a][´][க][\u{645}][\u{6cc}]")
+  expect characters.missing_from("má") == ["á"]
+  expect characters.missing_from("க\u{bca}") == ["\u{bca}"]
+  expect characters.missing_from("\u{645}\u{6cc}\u{200c}\u{645}") == ["\u{200c}"]
+  expect characters.missing_from("👍🏽") == ["👍", "🏽"]
+  expect characters.missing_from("कू") == ["क", "\u{0942}"]
+  expect characters.missing_from("ma").is_empty()
 }
 
 test "a key for several letters provides them only together" {
   characters = characters_of(`key [qu] types "qu"/layer main/[qu][i]`)
   expect characters.missing_from("quiz") == ["z"]
   expect characters.missing_from("quiq") == ["q"]
+  expect characters_of("layer main/[कू][त]").missing_from("कूतू") == ["\u{0942}"]
 }

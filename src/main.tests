@@ -114,6 +114,42 @@ test "words and characters that can't be typed are listed, and the exit code is 
   })
 }
 
+test "a missing vowel sign is named, and not each syllable that needs it" with scenarios {
+  ending = """
+    Words in words
+      फूल                can't be typed: no key for "\u{0942}"
+      तू                 can't be typed: no key for "\u{0942}"
+      क्ष                can't be typed: no key for "ष"
+      कल                [क][ल]
+      दूध                can't be typed: no key for "द", "\u{0942}", "ध"
+
+    Characters that can't be typed
+      "\u{0942}"  U+0942  needed by 3 words
+      "ष"  U+0937  needed by 1 word
+      "द"  U+0926  needed by 1 word
+      "ध"  U+0927  needed by 1 word
+
+    1 of 5 words can be typed.
+
+    """
+  with_tool(() => {
+    write_file("hindi", "key [halant] types \"\u{094d}\"\nlayer main\n[क][फ][ल][त]\n[  halant  ]")
+    write_file("words", "फूल\nतू\nक्ष\nकल\nदूध\n")
+    run = run_command("hindi words -s 300x100")
+    expect run.exit_code == 1 and run.stdout.ends_with(ending)
+  })
+}
+
+test "an unreachable text is listed whole, and a word needs just its missing part" with scenarios {
+  ending = `"untypable":[{"text":"´","needed_by":["są´"]},{"text":"ą´","needed_by":[]}]}` + "\n"
+  with_tool(() => {
+    write_file("spare", "key [abc] opens main\nlayer main\n[ą][ s ]\nlayer spare\n[ą\u{301}][abc]")
+    write_file("words", "są\u{301}\nsą\n")
+    run = run_command("spare words -s 300x100 --json")
+    expect run.exit_code == 1 and run.stdout.ends_with(ending.replace("´", "\u{301}"))
+  })
+}
+
 test "keys that can't be reached, or not in a word's order, are explained" with scenarios {
   ending = """
     Characters

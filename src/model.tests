@@ -15,7 +15,7 @@ pub data Screen { text: Text = "", layer: Int = 0 }
 
 // Few, so that keys often repeat and sequences tie.
 const labels: List<Text> = ["a", "a", "b", "b", "é", "あ", "[", "]", "", "ab", "up", "a b"]
-const texts: List<Text> = ["a", "b", "é", "ab", "ba", " "]
+const texts: List<Text> = ["a", "b", "é", "ab", "ba", " ", "\u{301}", "b\u{301}"]
 
 // Generated values lean toward the smallest, and those keyboards can type next to nothing. So a
 // test's parameter is just a seed.
@@ -247,11 +247,11 @@ pub fn short_words() -> List<Text> {
     at += 1
   }
 
-  // The last of these is a repeat.
-  words + ["a b", "[]", "]a[", "あb", "ab"]
+  // An accent composes with "a" but not with "b". The last of these is a repeat.
+  words + ["a b", "[]", "]a[", "あb", "á", "b\u{301}", "b\u{301}b", "あ\u{301}", "ab"]
 }
 
-// The letters that are left once each of these texts is crossed out, wherever the word has it.
+// The code points that are left once each of these texts is crossed out, wherever the word has it.
 pub fn missing_letters(word: Str, provided: [Text]) -> List<Text> {
   letters = word.char_list().map(letter => "{letter}")
   var left = copy letters
