@@ -27,7 +27,7 @@ None.
 - A missing character is one code point of the word's composed form. So a vowel sign or a skin tone is named by itself, and "é" stays whole.
 - A key such as "qu" provides its letters only together, so "q" is listed as untypable if a word needs it alone. A word can be impossible with no character missing, if its keys can't be tapped in that order.
 - No key is taller than its row, so a tall Enter is two keys. All layers share positions, and a picture that doesn't line up with the first is rejected.
-- A row runs left to right in the file's order, in any script. It may have left-to-right marks (U+200E) before, between and after its keys. They take no column, even in a rejection's position.
+- A row runs left to right in the file's order, in any script. It may have left-to-right marks (U+200E) before, between and after its keys. They take no column, even in a rejection's position. A key with no closing ] is rejected for that, and not for a mark after its [.
 - The picture is stretched to fill the size, without any margin to the left of all its rows. Rows share the height evenly, edges are rounded down, and a gap belongs to no key.
 - Columns are counted as a terminal shows them: two for あ or an emoji, and none for a combining accent.
 - Blank lines and comments inside a picture aren't rows.

@@ -44,6 +44,11 @@ It exits with 0 if every word can be typed, and with 1 if one can't. It exits wi
 - **Layers** each have a picture, and the first is the main keyboard. Every picture has to have its keys in the same rows and columns. A layer stays until a key opens another. With `returns to LAYER`, it also gives way to that layer as soon as a key types something.
 - **`key` lines** give any label a meaning: `types "TEXT"`, `opens LAYER`, or `sends COMMAND` for the tablet to act on. Above the first layer, they apply to all layers. Under a `layer` line, they apply to that one, and win over the shared ones.
 
+### Hebrew and Arabic rows
+A row always runs left to right in the file's order, so its first key is the leftmost on the tablet. An editor may show a Hebrew or Arabic row reversed. **A picture that looks right there then gives a mirrored keyboard, with no warning.**
+
+To have the editor show the keys in their real order, put a left-to-right mark (U+200E) before each key and after the last. A row may have any number of those marks outside its keys. They take no column, and never change the answer. One inside a key's brackets, or in a `key` or `layer` line, is rejected, and so are all other direction marks.
+
 ## JSON
 With `--json`, the same report is one JSON object. Keys and layers are numbered from 0, and a tap is a key's number.
 
@@ -70,4 +75,4 @@ The proofs hold for every input. "Typing" here starts on the main layer, and nev
 
 The proofs start from the keyboard once it's been read, and from a list's lines. Apart from the labels, they stop at the report before it's written out, so reading files and writing text and JSON are only tested. They don't say that a run finishes: some indexes and sums are checked at run time, and would stop it with a panic.
 
-The tests draw random keyboards of up to five layers, with staggered rows, commands and shared `key` lines. They play the JSON's taps on a pretend tablet, and follow the text's labels as a teacher would. Both reports, and any "no way back" rejection, are compared with a model that tries every tap (src/model.tests). Drawings and lists are also read with random line endings and byte order marks, and `key` and `layer` lines with every kind of space and with remarks after them.
+The tests draw random keyboards of up to five layers, with staggered rows, commands and shared `key` lines. They play the JSON's taps on a pretend tablet, and follow the text's labels as a teacher would. Both reports, and any "no way back" rejection, are compared with a model that tries every tap (src/model.tests). Drawings and lists are also read with random line endings and byte order marks, and `key` and `layer` lines with every kind of space and with remarks after them. Rows are read with left-to-right marks at random places outside their keys.

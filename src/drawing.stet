@@ -58,12 +58,11 @@ pub fn read(text: Str) -> Drawing {
 fn Draft.add_line(edit self, text: Str, line: Int) {
   content = text.trim()
   if content.is_empty() or content.starts_with("#") { return }
-  if text.char_list().first_where(c => c.is_unsafe_to_print()) is some(c) {
-    what = if c == '\t' { "a tab" } else { "the control character U+{Int(c).hex(4).upper_ascii()}" }
-    fail Rejection { line, message: "this line has {what}, which a drawing can't hold" }
+  if is_row(text) {
+    return @add_row(picture.without_marks_outside_keys(text), line)
   }
 
-  if content.starts_with("[") { return @add_row(text, line) }
+  check_printable(text, line)
   match unicode.words(unicode.nfc(content)) {
     ["key", ..] => @add_definition(unicode.trim(content).trim_prefix("key"), line)
     ["layer", name] => @add_section(Section { name, line, returns_to: name })
@@ -73,6 +72,18 @@ fn Draft.add_line(edit self, text: Str, line: Int) {
       line,
       message: "expected a row of keys, a `key` line, `layer NAME` or `layer NAME returns to LAYER`",
     }
+  }
+}
+
+// This looks past all control characters, so that a rejection names one that a row can't hold.
+fn is_row(text: Str) -> Bool {
+  unicode.trim_where(text, c => c == ' ' or c.is_unsafe_to_print()).starts_with("[")
+}
+
+fn check_printable(text: Str, line: Int) {
+  if text.char_list().first_where(c => c.is_unsafe_to_print()) is some(c) {
+    what = if c == '\t' { "a tab" } else { "the control character U+{Int(c).hex(4).upper_ascii()}" }
+    fail Rejection { line, message: "this line has {what}, which a drawing can't hold" }
   }
 }
 
@@ -86,6 +97,7 @@ fn Draft.add_section(edit self, take section: Section) {
 }
 
 fn Draft.add_row(edit self, text: Str, line: Int) {
+  check_printable(text, line)
   edit section = @sections.last()
     else fail Rejection { line, message: "a picture needs a `layer NAME` line above it" }
   section.picture.add_row(text) catch bad {

@@ -97,6 +97,60 @@ test "a drawing means the same, whatever spaces its key and layer lines have" (s
   }
 }
 
+test "a drawing means the same with left-to-right marks outside its rows' keys" (seed: u64) {
+  for sketch in model.sketches(seed) {
+    expect_same_meaning(sketch.draw_with_marks(seed), sketch.draw())
+  }
+}
+
+// Puts a left-to-right mark in place of each ~.
+fn marked(lines: Str) -> Text { lines.replace("~", "\u{200e}") }
+
+test "a Hebrew row runs left to right, and its marks take no column" {
+  drawn = read(marked("layer main\n~[ ש ]~~[ ל ]~[ ו ]~\n ~ [ ם ] ~ [ א ]"))
+  expect drawn.picture.keys.map(key => copy key.label).join("") == "שלוםא"
+  expect drawn.picture.keys.map(key => Int(key.slot.left)) == [0, 5, 10, 2, 9]
+  expect rejection(marked("layer main/~[ש]~ x")) == "2:5: only spaces can come between keys"
+}
+
+test "marks outside a row's keys don't change why or where it's rejected" {
+  lines = each(
+    "~[a]",
+    "layer main/~[a]~ x~ ~[b]~",
+    "layer main/~[a]~]",
+    "layer main/~[a]~[b ~[c]~",
+    "layer main/~[a]~[shift]~",
+    "layer main/~\t~[a]",
+    "layer main/~[a]~\u{a0}",
+    "layer main/[a][b]/layer up/~[A]~[B ]",
+  )
+  expect rejection(marked(lines)) != "accepted"
+  expect rejection(marked(lines)) == rejection(lines.replace("~", ""))
+}
+
+test "a left-to-right mark is rejected anywhere inside a key" {
+  key = each("[]", "[ ]", "[ a ]", "[[]", "[]]", "[ [ ]", "[ ] ]")
+  for at in 1..key.size {
+    expect rejection(marked("layer main/{key[..at]}~{key[at..]}"))
+      == "2: this line has the control character U+200E, which a drawing can't hold"
+  }
+}
+
+test "a left-to-right mark is rejected on a line that isn't a row" {
+  line =
+    each("~", "~# A comment", "~layer up", "layer up~", "key ~[a] sends x", `key [a] types "~"`)
+  expect rejection(marked("layer main/[a]/{line}"))
+    == "3: this line has the control character U+200E, which a drawing can't hold"
+}
+
+test "other direction marks are rejected in a row" {
+  row = each("~*[a]", "[a]~*[b]", "[a]*~")
+  for c in "\u{61c}\u{200f}\u{202a}\u{202b}\u{202c}\u{202d}\u{202e}\u{2066}\u{2067}\u{2068}\u{2069}".chars {
+    expect rejection("layer main/" + marked(row).replace("*", "{c}"))
+      .starts_with("2: this line has the control character U+{Int(c).hex(4).upper_ascii()}")
+  }
+}
+
 test "other mistakes are reported at their line" {
   expect rejection("# Nothing") == "1: there are no layers"
   expect rejection("layer main") == "1: layer main has no picture"

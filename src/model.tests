@@ -141,6 +141,23 @@ fn random_spaces(edit rng: Rng) -> Text {
   List.filled_by(rng.between(1, 2), _ => "{kinds[rng.below(kinds.size)]}").join("")
 }
 
+// The same drawing, with left-to-right marks anywhere outside the keys of its rows.
+pub fn Sketch.draw_with_marks(self, seed: u64) -> Text {
+  var rng = random.new(seed), marked = "", row = -1
+  for line in @draw().lines() {
+    row = if line.trim().starts_with("[") { row + 1 } else { -1 }
+    var column = 0
+    for c in "{line}\n".char_list() {
+      is_in_key = @spots.any(spot => spot.row == row and spot.left < column < spot.right)
+      if row >= 0 and not is_in_key { marked += "\u{200e}".repeat(rng.below(3)) }
+      marked.push_char(c)
+      column += if c == 'あ' { 2 } else { 1 }
+    }
+  }
+
+  marked
+}
+
 fn key_lines(effects: Map<Text, Effect>) -> Text {
   effects.map((label, effect) => "key {describe(label, effect)}\n").join("")
 }
