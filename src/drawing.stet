@@ -1,6 +1,6 @@
 // Reads a drawing, and matches the keys of its pictures by position. README.md has the format.
 import unicode
-import ./keyboard { Action, Key, Keyboard, Layer }
+import ./keyboard { Action, Key, Keyboard, Layer, Pairs }
 import ./picture { DrawnKey, Picture }
 import ./text_file
 
@@ -20,7 +20,7 @@ spec fn has_clear_labels(layer: Layer) -> Bool {
 pub data Rejection { line: Int, column: Int? = none, message: Text }
 
 // What a `key` line says that a label means.
-type Meaning = types(Text) | opens(Text) | sends(Text)
+type Meaning = types(Text) | changes_next(Pairs) | changes_last(Pairs) | opens(Text) | sends(Text)
 data Definition { line: Int, meaning: Meaning }
 
 // A layer as it's written, before the names in it are looked up.
@@ -108,9 +108,9 @@ fn Draft.add_row(edit self, text: Str, line: Int) {
 }
 
 fn Draft.add_definition(edit self, text: Str, line: Int) {
-  (label, meaning) = parse_definition(text) else fail Rejection {
+  (label, meaning) = parse_definition(text, line) else fail Rejection {
     line,
-    message: "expected `key [LABEL]`, and then `types \"TEXT\"`, `opens LAYER` or `sends COMMAND`",
+    message: "expected `key [LABEL]`, and then `types \"TEXT\"`, `changes next \"PAIRS\"`, `changes last \"PAIRS\"`, `opens LAYER` or `sends COMMAND`",
   }
 
   edit definitions = if @sections.is_empty() {
@@ -127,14 +127,18 @@ fn Draft.add_definition(edit self, text: Str, line: Int) {
 }
 
 // Reads what follows the word `key`.
-fn parse_definition(text: Str) -> (Text, Meaning)? {
+fn parse_definition(text: Str, line: Int) -> (Text, Meaning)? {
   (inside, rest) = try picture.cut_key(unicode.trim(text))
   label = picture.label_of(inside)
   if label.is_empty() { return none }
 
   phrase = unicode.nfc(unicode.trim(rest))
   match unicode.words(phrase) {
-    ["types", ..] => (label, :types(try unquote(unicode.trim(phrase.trim_prefix("types")))))
+    ["types", ..] => (label, :types(try quoted_after(phrase, "types")))
+    ["changes", "next", ..] =>
+      (label, :changes_next(parse_pairs(try quoted_after(phrase, "next"), line)))
+    ["changes", "last", ..] =>
+      (label, :changes_last(parse_pairs(try quoted_after(phrase, "last"), line)))
     ["opens", layer] => (label, :opens(layer))
     ["sends", command] => (label, :sends(command))
     else => none
@@ -143,7 +147,8 @@ fn parse_definition(text: Str) -> (Text, Meaning)? {
 
 // The text runs to the last quote, so it needs no escapes. But an earlier quote with a space or a #
 // after it looks like the end, and what follows is more likely a remark than something to type.
-fn unquote(operand: Str) -> Str? {
+fn quoted_after(phrase: Str, keyword: Str) -> Str? {
+  operand = unicode.trim(try phrase.cut_text(keyword).1)
   text = try (try operand.strip_prefix(`"`)).strip_suffix(`"`)
   if text.is_empty() { return none }
   for (at, c) in unicode.char_indices(text) {
@@ -151,6 +156,36 @@ fn unquote(operand: Str) -> Str? {
   }
 
   text
+}
+
+fn parse_pairs(text: Str, line: Int) -> Pairs {
+  if text.has('"') {
+    fail Rejection { line, message: "an accent key's pairs can't hold a quote" }
+  }
+
+  var pairs = Pairs()
+  for pair in unicode.words(text) {
+    [letter, changed] = pair.char_list() else fail Rejection {
+      line,
+      message: "\"{pair}\" isn't two code points, a letter and its result",
+    }
+
+    if letter == changed {
+      fail Rejection { line, message: "\"{pair}\" changes nothing" }
+    }
+
+    if pairs.has(letter) {
+      fail Rejection { line, message: "\"{letter}\" begins two pairs" }
+    }
+
+    pairs[letter] = changed
+  }
+
+  if pairs.is_empty() {
+    fail Rejection { line, message: "an accent key needs at least one pair" }
+  }
+
+  pairs
 }
 
 fn Section.rejection_at(self, key: DrawnKey, take message: Text) -> Rejection {
@@ -202,6 +237,8 @@ fn Draft.action_of(self, section: Section, key: DrawnKey) -> Action {
   if (section.definitions.get(key.label) else @definitions.get(key.label)) is some(definition) {
     return match definition.meaning {
       :types(text) => :types(text)
+      :changes_next(pairs) => :changes_next(pairs)
+      :changes_last(pairs) => :changes_last(pairs)
       :opens(name) => :opens(@find_layer(name, definition.line))
       :sends(command) => :sends(command)
     }

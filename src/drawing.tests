@@ -203,8 +203,42 @@ test "a malformed key line is rejected" {
     `[a] types ""`,
     `[a] types "`,
     `[a] types "b" c`,
+    `[a] changes "aá"`,
+    `[a] changes first "aá"`,
+    "[a] changes next",
+    "[a] changes next aá",
+    `[a] changes next"aá"`,
+    `[a] changes next last "aá"`,
+    `[a] changes last ""`,
+    `[a] changes last "aá" "eé"`,
   )
   expect rejection("key {rest}").starts_with("1: expected `key [LABEL]`")
+}
+
+test "an accent key's pairs are composed, and any spaces may come between or around them" {
+  pairs = Map.of_pairs([('e', 'é'), ('#', '♯'), ('é', '😀')])
+  lines = "key [´]~changes~next~\"~ee\u{301}~~#♯~é😀~\"/layer main/[´]"
+  for space in model.spaces.chars {
+    spaced = lines.replace("~", "{space}")
+    expect actions(spaced) == [[:changes_next(pairs)]]
+    expect actions(spaced.replace("next", "last")) == [[:changes_last(pairs)]]
+  }
+}
+
+test "an accent key is rejected at its line if its text isn't just pairs" {
+  (text, message) = each(
+    (" ", "an accent key needs at least one pair"),
+    ("eé a", `"a" isn't two code points, a letter and its result`),
+    ("aáeé", `"aáeé" isn't two code points, a letter and its result`),
+    ("e\u{301}", `"é" isn't two code points, a letter and its result`),
+    ("eé ąą\u{301}", "\"ąą\u{301}\" isn't two code points, a letter and its result"),
+    ("ée\u{301}", `"éé" changes nothing`),
+    ("eé aá eè", `"e" begins two pairs`),
+    ("eé eé", `"e" begins two pairs`),
+    (`'"`, "an accent key's pairs can't hold a quote"),
+  )
+  expect rejection("layer main/[e][´]/key [´] changes {each("next", "last")} \"{text}\"")
+    == "3: {message}"
 }
 
 test "a remark after a key's text isn't typed, even if it ends in a quote" {
@@ -257,11 +291,13 @@ test "a comment at the end of any line is rejected at that line" (fragments: Lis
     `key [sp] types " "`,
     `key [q] types """`,
     "key [<] sends undo",
+    `key [´] changes next "aá"`,
+    `key [~] changes last "nñ #♯"`,
     "layer main",
-    "[sp][q][<][^]",
+    "[sp][q][<][^][´][~]",
     "key [^] opens up",
     "layer up returns to main",
-    `[  ][#]["][ ]`,
+    `[  ][#]["][ ][ ][ ]`,
   ]
   expect rejection(lines.join("/")) == "accepted"
   for at in 0..lines.size {

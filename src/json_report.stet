@@ -1,7 +1,7 @@
 // Writes a report for programs to read, such as the tablets' keyboard. README.md lists the fields.
 import json { Json }
 import ./characters { Reach }
-import ./keyboard { Key, Keyboard, next_layer }
+import ./keyboard { Key, Keyboard, Pairs, next_layer }
 import ./regions { Region }
 import ./report { Report, Word }
 
@@ -18,7 +18,14 @@ data Document is Json {
 data LayerEntry { name: Text, keys: List<KeyEntry> }
 
 // Every key says which layer comes next, so a tablet needs no rules of its own about shift keys.
-data KeyEntry { label: Text, types: Text?, sends: Text?, next_layer: Size }
+data KeyEntry {
+  label: Text,
+  types: Text?,
+  changes_next: Map<Text, Text>?,
+  changes_last: Map<Text, Text>?,
+  sends: Text?,
+  next_layer: Size,
+}
 
 data CharacterEntry { text: Text, reachable: Bool, taps: List<Int>? }
 data ListEntry { name: Text, words: List<WordEntry> }
@@ -57,9 +64,15 @@ fn key_entry(key: Key, next: Size) -> KeyEntry {
   KeyEntry {
     label: key.label,
     types: if key.action is :types(text) { text } else { none },
+    changes_next: if key.action is :changes_next(pairs) { pairs_object(pairs) } else { none },
+    changes_last: if key.action is :changes_last(pairs) { pairs_object(pairs) } else { none },
     sends: if key.action is :sends(command) { command } else { none },
     next_layer: next,
   }
+}
+
+fn pairs_object(pairs: Pairs) -> Map<Text, Text> {
+  Map.of_pairs(pairs.map((letter, changed) => ("{letter}", "{changed}")))
 }
 
 fn character_entry(text: Str, reach: Reach) -> CharacterEntry {

@@ -73,6 +73,8 @@ fn expected_key(sketch: Sketch, layer: Int, label: Str) -> KeyEntry {
   KeyEntry {
     label,
     types: if after.text == "" { none } else { after.text },
+    changes_next: none,
+    changes_last: none,
     sends: if sketch.effect(layer, label) is :sends(command) { command } else { none },
     next_layer: after.layer,
   }

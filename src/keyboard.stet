@@ -4,15 +4,22 @@ part proofs/keyboard
 
 pub const main_layer = 0
 
+// Each letter that an accent key changes, and its result, in the order they're written. Here a
+// *letter* is any one code point.
+pub type Pairs = Map<Char, Char>
+
 pub type Action =
   | blank
   | types(Text)
+  | changes_next(Pairs)
+  | changes_last(Pairs)
   | opens(Size)
   | sends(Text)  // a command for the tablet, such as backspace
 
 pub data Key { label: Text, action: Action }
 
-// `after_typing` is the layer that's shown once a key has typed something. It's usually this one.
+// `after_typing` is the layer that's shown once a key has typed something, or an accent key has
+// been tapped. It's usually this one.
 pub data Layer { name: Text, keys: List<Key>, after_typing: Size }
 
 pub type Keyboard { pub readonly layers: List<Layer> }
@@ -27,7 +34,8 @@ pub spec fn layer_after(layers: [Layer], from: Int, taps: [Int]) -> Int {
   layer = layers.get(from) else return from
   key = layer.keys.get(tap) else return from
   match key.action {
-    :types(_) => layer_after(layers, layer.after_typing, taps[1..])
+    :types(_) | :changes_next(_) | :changes_last(_) =>
+      layer_after(layers, layer.after_typing, taps[1..])
     :opens(next) => layer_after(layers, next, taps[1..])
     :blank | :sends(_) => layer_after(layers, from, taps[1..])
   }
@@ -121,7 +129,7 @@ pub fn Keyboard.reachable_layers(self) -> List<Bool> {
 // The layer that's shown after a tap on this key.
 pub fn next_layer(layers: [Layer], from: Size, key: Key) -> Size {
   match key.action {
-    :types(_) => layers[from].after_typing
+    :types(_) | :changes_next(_) | :changes_last(_) => layers[from].after_typing
     :opens(next) => next
     :blank | :sends(_) => from
   }

@@ -16,6 +16,16 @@ test "typing is a way back from a layer that returns by itself" {
   }
 }
 
+test "an accent key leads on from a layer that returns by itself, and from no other" {
+  pairs = Map.of_pairs([('e', 'é')])
+  accent: Action = each(:changes_next(pairs), :changes_last(pairs))
+  expect Keyboard.new([layer_with([accent], 1), layer_with([accent], 0)]).reachable_layers()
+    == [true, true]
+  expect Keyboard.new([layer_with([accent], 1), layer_with([accent], 1)]) fails NoWayBack {
+    layers: [1],
+  }
+}
+
 test "layers that only lead to each other are rejected, even if nothing opens them" {
   layers = [layer_with([:types("a")], 0), layer_with([:opens(2)], 1), layer_with([:opens(1)], 2)]
   expect Keyboard.new(layers) fails NoWayBack { layers: [1, 2] }

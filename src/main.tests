@@ -211,6 +211,17 @@ test "--json writes the same report for a program" with scenarios {
   })
 }
 
+test "both reports give an accent key's pairs in their written order" with scenarios {
+  kind = each("next", "last")
+  with_tool(() => {
+    write_file("accent", "key [´] changes {kind} \" eé  EÉ\u{a0}aá\"\nlayer main\n[´]")
+    expect run_command("accent -s 9x9").stdout
+      .contains("Layer main\n  [´] changes {kind} \"eé EÉ aá\"\n")
+    expect run_command("accent -s 9x9 --json").stdout
+      .contains(`{"label":"´","changes_` + kind + `":{"e":"é","E":"É","a":"á"},"next_layer":0}`)
+  })
+}
+
 const school_drawing: [u8] = embed "../examples/school.txt"
 const class_list: [u8] = embed "../examples/class-4.txt"
 

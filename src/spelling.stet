@@ -14,7 +14,7 @@ pub spec fn spells(layers: [Layer], from: Int, taps: [Int], text: [u8]) -> Bool 
       text.starts_with(typed) and spells(layers, layer.after_typing, taps[1..], text[typed.size..])
     :opens(next) => spells(layers, next, taps[1..], text)
     :blank => spells(layers, from, taps[1..], text)
-    :sends(_) => false
+    :sends(_) | :changes_next(_) | :changes_last(_) => false
   }
 }
 
@@ -91,7 +91,7 @@ fn after_tap(layers: [Layer], word: [u8], from: Place, tap: Int) -> Place? {
     }
     :opens(next) => Place { typed: from.typed, layer: next }
     :blank => from
-    :sends(_) => none
+    :sends(_) | :changes_next(_) | :changes_last(_) => none
   }
 }
 

@@ -1,7 +1,7 @@
 // Writes a report for people to read.
 import printf
 import unicode
-import ./keyboard { Key, Keyboard, Layer, layer_after, main_layer, next_layer }
+import ./keyboard { Key, Keyboard, Layer, Pairs, layer_after, main_layer, next_layer }
 import ./report { Report, WordList }
 
 const word_columns = 16
@@ -60,9 +60,15 @@ fn explanation(keyboard: Keyboard, key: Key) -> Text? {
   match key.action {
     :blank => none
     :types(text) => if text == key.label { none } else { "[{key.label}] types {quoted(text)}" }
+    :changes_next(pairs) => "[{key.label}] changes next {quoted_pairs(pairs)}"
+    :changes_last(pairs) => "[{key.label}] changes last {quoted_pairs(pairs)}"
     :opens(layer) => "[{key.label}] opens {keyboard.layers[layer].name}"
     :sends(command) => "[{key.label}] sends {command}"
   }
+}
+
+fn quoted_pairs(pairs: Pairs) -> Text {
+  quoted(pairs.map((letter, changed) => "{letter}{changed}").join(" "))
 }
 
 fn character_list(report: Report) -> Text {
