@@ -1,6 +1,7 @@
 // Works out which characters a keyboard can type, and how each is reached.
 part proofs/characters
 
+import ./accents { Accents }
 import ./keyboard { Keyboard, Layer, Route, can_be_shown, main_layer }
 import ./spelling { are_quickest, can_be_typed, spells }
 
@@ -30,7 +31,7 @@ pub spec fn has_reachable_key(layers: [Layer], text: [u8]) -> Bool {
   any index, layer in layers { can_be_shown(layers, index) and has_key(layer, text) }
 }
 
-spec fn is_right(layers: [Layer], text: [u8], reach: Reach) -> Bool {
+spec fn is_right(layers: [Layer], text: Str, reach: Reach) -> Bool {
   match reach {
     :taps(taps) => are_quickest(layers, taps, text)
     :after_other_text => not can_be_typed(layers, text) and has_reachable_key(layers, text)
@@ -38,12 +39,13 @@ spec fn is_right(layers: [Layer], text: [u8], reach: Reach) -> Bool {
   }
 }
 
-pub fn Characters.of(keyboard: Keyboard) -> Characters {
+pub fn Characters.of(keyboard: Keyboard, accents: Accents) -> Characters {
+  proved require accents.layers == keyboard.layers
   claim result.layers == keyboard.layers
 
   var reach = Map<Text, Reach>(), text_sizes = Set<Size>()
   for text, reachable in texts_on_keys(keyboard) {
-    reach[text] = match spelling.shortest_taps(keyboard, text) {
+    reach[text] = match spelling.shortest_taps(keyboard, accents, text) {
       some(taps) => :taps(taps)
       none => if reachable { :after_other_text } else { :unreachable }
     }
@@ -108,7 +110,7 @@ pub spec fn is_provided(layers: [Layer], word: [u8], at: Int) -> Bool {
 
 // This is one code point, which the word has in a place that no key provides. No taps type it by
 // itself.
-pub spec fn is_missing(layers: [Layer], word: [u8], character: [u8]) -> Bool {
+pub spec fn is_missing(layers: [Layer], word: [u8], character: Str) -> Bool {
   character.char_count() == 1 and not can_be_typed(layers, character) and any at in 0..word.size {
     covers(word, character, at) and not is_provided(layers, word, at)
   }

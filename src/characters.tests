@@ -2,7 +2,8 @@ import ./drawing
 
 // The drawing's lines are separated by slashes.
 fn characters_of(lines: Str) -> Characters {
-  Characters.of(drawing.read(lines.replace("/", "\n")).keyboard)
+  keyboard = drawing.read(lines.replace("/", "\n")).keyboard
+  Characters.of(keyboard, Accents.of(keyboard))
 }
 
 test "a character is reached by following layer switches" {

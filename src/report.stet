@@ -1,5 +1,6 @@
 // Everything that the command has to say, whichever format it's written in.
 import unicode
+import ./accents { Accents }
 import ./characters { Characters, has_reachable_key, is_accounted_for, is_missing }
 import ./drawing { Drawing }
 import ./keyboard { Keyboard }
@@ -19,6 +20,7 @@ pub type Report {
   pub readonly size: ScreenSize,
   pub readonly regions: List<Region>,
   pub readonly keyboard: Keyboard,
+  accents: Accents,
   pub readonly characters: Characters,
   pub readonly lists: List<WordList> = [],
 }
@@ -27,6 +29,7 @@ pub type Report {
   claim every j in 0..@regions.size {
     every i in 0..j { regions.are_apart(@regions[i], @regions[j]) }
   }
+  claim @accents.layers == @keyboard.layers
   claim @characters.layers == @keyboard.layers
   claim every list in @lists {
     every word in list.words { is_right(@keyboard, word) }
@@ -54,11 +57,13 @@ pub fn Report.new(drawing: Drawing, size: ScreenSize) -> Report {
       and regions.are_as_drawn(result.regions, drawing.picture, size)
   }
 
+  accents = Accents.of(drawing.keyboard)
   Report {
     size,
     regions: regions.scale(drawing.picture, size),
     keyboard: drawing.keyboard,
-    characters: Characters.of(drawing.keyboard),
+    characters: Characters.of(drawing.keyboard, accents),
+    accents,
   }
 }
 
@@ -85,7 +90,7 @@ pub fn Report.add_list(edit self, name: Str, contents: Str) {
   for index, line in text_file.lines(contents) {
     text = unicode.nfc(unicode.trim(line))
     if text.is_empty() { continue }
-    outcome: Outcome = match spelling.shortest_taps(@keyboard, text) {
+    outcome: Outcome = match spelling.shortest_taps(@keyboard, @accents, text) {
       some(taps) => :taps(taps)
       none => :impossible(@characters.missing_from(text))
     }

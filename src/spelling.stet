@@ -1,127 +1,194 @@
 // Finds the fewest taps that type a word.
 part proofs/spelling
 
-import ./keyboard { Keyboard, Layer, Route, main_layer }
+import ./accents { Accents, KeyId }
+import ./keyboard { Keyboard, Layer, Pairs, Route, main_layer }
 
-// Starting on layer `from`, these taps type all of `text` and nothing else. None of them sends a
-// command, since only the tablet knows what that would do to the text.
-pub spec fn spells(layers: [Layer], from: Int, taps: [Int], text: [u8]) -> Bool {
-  tap = taps.first() else return text.is_empty()
-  layer = layers.get(from) else return false
-  key = layer.keys.get(tap) else return false
-  match key.action {
-    :types(typed) =>
-      text.starts_with(typed) and spells(layers, layer.after_typing, taps[1..], text[typed.size..])
-    :opens(next) => spells(layers, next, taps[1..], text)
-    :blank => spells(layers, from, taps[1..], text)
-    :sends(_) | :changes_next(_) | :changes_last(_) => false
+// All that a tablet keeps track of while a word is typed.
+pub spec data Tablet { text: List<Char>, layer: Int, waiting: Pairs? }
+
+pub spec fn fresh_tablet() -> Tablet { Tablet { text: [], layer: main_layer, waiting: none } }
+
+pub spec fn letters_of(text: Str) -> [Char] { text.chars.remaining() }
+
+// The text, with its letter `at` turned into its result if it begins one of the pairs.
+pub spec fn changed_at(text: [Char], at: Int, pairs: Pairs) -> [Char] {
+  letter = text.get(at) else return text
+  text.with_item_at(at, pairs.get(letter) else letter)
+}
+
+// The tablet after a tap. It's none after a command, since only the tablet knows what that would do
+// to the text.
+pub spec fn tapped(layers: [Layer], tablet: Tablet, tap: Int) -> Tablet? {
+  layer = try layers.get(tablet.layer)
+  match (try layer.keys.get(tap)).action {
+    :types(text) => {
+      added = match tablet.waiting {
+        some(pairs) => changed_at(letters_of(text), 0, pairs)
+        none => letters_of(text)
+      }
+
+      Tablet { text: tablet.text + added, layer: layer.after_typing, waiting: none }
+    }
+    :changes_next(pairs) => Tablet { ..tablet, layer: layer.after_typing, waiting: pairs }
+    :changes_last(pairs) => {
+      text = changed_at(tablet.text, tablet.text.size - 1, pairs)
+      Tablet { ..tablet, text, layer: layer.after_typing }
+    }
+    :opens(next) => Tablet { ..tablet, layer: next }
+    :blank => tablet
+    :sends(_) => none
   }
+}
+
+// These taps leave the tablet with just this word, and no accent waiting.
+pub spec fn spells(layers: [Layer], from: Tablet, taps: [Int], word: [Char]) -> Bool {
+  tap = taps.first() else return from.text == word and from.waiting is none
+  tapped(layers, from, tap) is some(next) and spells(layers, next, taps[1..], word)
 }
 
 // Some taps type just this text, starting on the main layer.
-pub spec fn can_be_typed(layers: [Layer], text: [u8]) -> Bool {
-  any route: Route { spells(layers, main_layer, route.taps, text) }
+pub spec fn can_be_typed(layers: [Layer], text: Str) -> Bool {
+  any route: Route { spells(layers, fresh_tablet(), route.taps, letters_of(text)) }
 }
 
 // These taps type the text from the main layer, and no others do so sooner.
-pub spec fn are_quickest(layers: [Layer], taps: [Int], text: [u8]) -> Bool {
-  spells(layers, main_layer, taps, text) and every other: Route {
-    if spells(layers, main_layer, other.taps, text) { taps.size <= other.taps.size }
+pub spec fn are_quickest(layers: [Layer], taps: [Int], text: Str) -> Bool {
+  spells(layers, fresh_tablet(), taps, letters_of(text)) and every other: Route {
+    if spells(layers, fresh_tablet(), other.taps, letters_of(text)) { taps.size <= other.taps.size }
   }
 }
 
-// How many of the word's bytes have been typed, and which layer is shown.
-data Place { typed: Size, layer: Size }
+// A tablet that's partway through the word. All of its letters are right, except maybe the last.
+data Place {
+  typed: Size,      // how many letters it has
+  stand_in: Char?,  // its last letter, if that has yet to be changed into the word's
+  layer: Size,
+  waiting: Size?,  // an index into `Accents.next`
+}
 
 // The search first came to a place after `depth` taps, the last of which was `tap`, at `from`.
 data Arrival { depth: Int, from: Place, tap: Size }
 type Arrivals = Map<Place, Arrival>
 
-const start = Place { typed: 0, layer: main_layer }
+data Search { layers: [Layer], accents: read Accents, word: [Char] }
+
+const start = Place { typed: 0, stand_in: none, layer: main_layer, waiting: none }
 
 // Starts on the main layer, and may end on any. If there's a tie, earlier keys win.
 //
 // The search is breadth first, over the whole word. The quickest way to each letter in turn isn't
 // enough, since a caps lock only pays off later, and a key such as "ch" may lead to a dead end.
-pub fn shortest_taps(keyboard: Keyboard, word: [u8]) -> List<Int>? {
-  claim if result is some(taps) { spells(keyboard.layers, main_layer, taps, word) }
+pub fn shortest_taps(keyboard: Keyboard, accents: Accents, text: Str) -> List<Int>? {
+  proved require accents.layers == keyboard.layers
+  claim if result is some(taps) {
+    spells(keyboard.layers, fresh_tablet(), taps, letters_of(text))
+  }
+
   claim every other: Route {
-    if spells(keyboard.layers, main_layer, other.taps, word) {
+    if spells(keyboard.layers, fresh_tablet(), other.taps, letters_of(text)) {
       result is some(taps) and taps.size <= other.taps.size
     }
   }
 
-  layers = keyboard.layers
+  word = text.char_list()
+  search = Search { layers: keyboard.layers, accents, word }
   var arrivals = Map<Place, Arrival>(), frontier: List<Place> = [start], depth = 0
   arrivals[start] = Arrival { depth, from: start, tap: 0 }
   loop {
     invariant depth >= 0 and arrivals.get(start)?.depth == 0
 
     // This is why the answer types the word.
-    invariant can_be_retraced(layers, word, arrivals)
+    invariant can_be_retraced(search, arrivals)
 
     // This is why nothing shorter does.
-    invariant is_searched_to(layers, word, arrivals, frontier, depth)
+    invariant is_searched_to(search, arrivals, frontier, depth)
 
     prove every other: Route {
-      if spells(layers, main_layer, other.taps, word) {
+      if spells(search.layers, fresh_tablet(), other.taps, word) {
         not frontier.is_empty() and depth <= other.taps.size
       }
     } by {
-      passes_frontier(layers, word, arrivals, frontier, depth, start, other.taps)
+      passes_frontier(search, arrivals, frontier, depth, start, other.taps)
     }
 
     if frontier.is_empty() { return none }
-    if frontier.first_where(place => place.typed == word.size) is some(end) {
-      return retrace(layers, word, arrivals, end)
+    if frontier.first_where(place => search.ends_at(place)) is some(end) {
+      return retrace(search, arrivals, end)
     }
 
-    frontier = advance(layers, word, edit arrivals, frontier, depth)
+    frontier = advance(search, edit arrivals, frontier, depth)
     depth += 1
   }
 }
 
 // Returns where a tap leads, or none if it would spoil the word.
-fn after_tap(layers: [Layer], word: [u8], from: Place, tap: Int) -> Place? {
-  layer = try layers.get(from.layer)
+fn Search.after_tap(self, from: Place, tap: Int) -> Place? {
+  layer = try @layers.get(from.layer)
   match (try layer.keys.get(tap)).action {
     :types(text) => {
-      if not (try word.slice(from.typed, word.size)).starts_with(text) { return none }
-      Place { typed: from.typed + text.size, layer: layer.after_typing }
+      var place = from
+      for letter in text.chars { place = try @after_letter(place, letter) }
+      Place { ..place, layer: layer.after_typing, waiting: none }
     }
-    :opens(next) => Place { typed: from.typed, layer: next }
+    :changes_next(_) => {
+      waiting = try @accents.next_indexes.get(KeyId { layer: from.layer, tap })
+      Place { ..from, layer: layer.after_typing, waiting }
+    }
+    :changes_last(pairs) => {
+      place = Place { ..from, layer: layer.after_typing }
+      last = from.stand_in else @word.get(from.typed - 1) else return place
+      @ending_in(place, pairs.get(last) else last)
+    }
+    :opens(next) => Place { ..from, layer: next }
     :blank => from
-    :sends(_) | :changes_next(_) | :changes_last(_) => none
+    :sends(_) => none
   }
 }
 
+fn Search.after_letter(self, from: Place, letter: Char) -> Place? {
+  if from.stand_in is not none { return none }  // Nothing could change it after this.
+  shown = if from.waiting is some(index) {
+    @accents.next[index].get(letter) else letter
+  } else {
+    letter
+  }
+
+  @ending_in(Place { ..from, typed: from.typed + 1, waiting: none }, shown)
+}
+
+// The place with this as its last letter, or none if that could never become the word's.
+fn Search.ending_in(self, place: Place, last: Char) -> Place? {
+  wanted = try @word.get(place.typed - 1)
+  if not @accents.can_turn(last, wanted) { return none }
+  Place { ..place, stand_in: if last == wanted { none } else { last } }
+}
+
+fn Search.ends_at(self, place: Place) -> Bool {
+  place.typed == @word.size and place.stand_in is none and place.waiting is none
+}
+
 // Tries every tap from the frontier, and returns the places that are new.
-fn advance(
-  layers: [Layer],
-  word: [u8],
-  edit arrivals: Arrivals,
-  frontier: [Place],
-  depth: Int,
-) -> List<Place> {
-  proved require keyboard.are_linked(layers), depth >= 0
-  proved require can_be_retraced(layers, word, arrivals)
-  proved require is_searched_to(layers, word, arrivals, frontier, depth)
-  proved require every place in frontier { place.typed != word.size }
+fn advance(search: Search, edit arrivals: Arrivals, frontier: [Place], depth: Int) -> List<Place> {
+  proved require keyboard.are_linked(search.layers), depth >= 0
+  proved require can_be_retraced(search, arrivals)
+  proved require is_searched_to(search, arrivals, frontier, depth)
+  proved require every place in frontier { not search.ends_at(place) }
   claim every place, arrival in old arrivals { arrivals.get(place) == arrival }
-  claim can_be_retraced(layers, word, arrivals)
-  claim is_searched_to(layers, word, arrivals, result, depth + 1)
+  claim can_be_retraced(search, arrivals)
+  claim is_searched_to(search, arrivals, result, depth + 1)
 
   var found = List<Place>()
   for at, from in frontier {
     invariant extends(old arrivals, arrivals, found, depth + 1)
-    invariant every i in 0..at { is_explored(layers, word, arrivals, frontier[i], depth) }
+    invariant every i in 0..at { is_explored(search, arrivals, frontier[i], depth) }
 
-    for tap in 0..layers[from.layer].keys.size {
+    for tap in 0..search.layers[from.layer].keys.size {
       invariant extends(old arrivals, arrivals, found, depth + 1)
-      invariant every i in 0..at { is_explored(layers, word, arrivals, frontier[i], depth) }
-      invariant every done in 0..tap { is_followed(layers, word, arrivals, from, done, depth) }
+      invariant every i in 0..at { is_explored(search, arrivals, frontier[i], depth) }
+      invariant every done in 0..tap { is_followed(search, arrivals, from, done, depth) }
 
-      place = after_tap(layers, word, from, tap) else continue
+      place = search.after_tap(from, tap) else continue
       if arrivals.has(place) { continue }
       arrivals[place] = Arrival { depth: depth + 1, from, tap }
       found.push(place)
@@ -132,14 +199,15 @@ fn advance(
 }
 
 // Returns the taps that led from the start to `end`.
-fn retrace(layers: [Layer], word: [u8], arrivals: Arrivals, end: Place) -> List<Int> {
-  proved require can_be_retraced(layers, word, arrivals), arrivals.has(end), end.typed == word.size
-  claim spells(layers, main_layer, result, word) and result.size == arrivals[end].depth
+fn retrace(search: Search, arrivals: Arrivals, end: Place) -> List<Int> {
+  proved require can_be_retraced(search, arrivals), arrivals.has(end), search.ends_at(end)
+  claim spells(search.layers, fresh_tablet(), result, search.word)
+    and result.size == arrivals[end].depth
 
   var taps = List.filled(arrivals[end].depth, 0), place = end
   for at in reverse 0..taps.size {
     invariant taps.size == arrivals[end].depth and arrivals.get(place)?.depth == at
-    invariant spells(layers, place.layer, taps[at..], word[place.typed..])
+    invariant spells(search.layers, tablet_at(search, place), taps[at..], search.word)
 
     arrival = arrivals[place]
     taps[at] = arrival.tap
