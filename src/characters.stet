@@ -1,27 +1,30 @@
 // Works out which characters a keyboard can type, and how each is reached.
 part proofs/characters
 
-import ./accents { Accents }
-import ./keyboard { Keyboard, Layer, Route, can_be_shown, main_layer }
-import ./spelling { are_quickest, can_be_typed, spells }
+import ./accents { Accents, is_form_of }
+import ./keyboard { Key, Keyboard, Layer, Route, can_be_shown, main_layer }
+import ./spelling { are_quickest, can_be_typed, letters_of, spells }
 
 pub type Reach =
-  | taps(List<Int>)   // the fewest, from the main layer
-  | after_other_text  // Its layer is only shown once something else has been typed.
+  | taps(List<Int>)  // the fewest, from the main layer
+  | with_other_text  // A reachable key provides it, but no taps type it by itself.
   | unreachable
 
-// Each text that's on a key, in the order they're drawn. Most are one character.
 pub type Characters {
+  // Each text that's on a key, in the order they're drawn, and then each other result of an accent
+  // key. Most are one character.
   pub readonly reach: Map<Text, Reach>,
-  text_sizes: Set<Size>,
+  pub readonly need_accents: Set<Text>,  // the results that no reachable key types directly
+  provided: Set<List<Char>>,
+  provided_sizes: Set<Size>,
   pub readonly layers: ProofOnly<List<Layer>>,  // of the keyboard that this describes
 }
   claim every text: Text {
-    @reach.has(text) == any layer in @layers { has_key(layer, text) }
+    @reach.has(text) == any layer in @layers { has_key(layer, text) or has_result(layer, text) }
   }
-  claim every text, reach in @reach {
-    is_right(@layers, text, reach) and @text_sizes.has(text.size)
-  }
+  claim every text, reach in @reach { is_right(@layers, text, reach) }
+  claim every form: List<Char> { @provided.has(form) == has_provider(@layers, form) }
+  claim every form in @provided { @provided_sizes.has(form.size) }
 
 pub spec fn has_key(layer: Layer, text: [u8]) -> Bool {
   any key in layer.keys { key.action is :types(typed) and typed == text }
@@ -31,11 +34,27 @@ pub spec fn has_reachable_key(layers: [Layer], text: [u8]) -> Bool {
   any index, layer in layers { can_be_shown(layers, index) and has_key(layer, text) }
 }
 
+pub spec fn has_result(layer: Layer, text: Str) -> Bool {
+  any key in layer.keys { gives_result(key, text) }
+}
+
+spec fn gives_result(key: Key, text: Str) -> Bool {
+  key.action is :changes_next(pairs) | :changes_last(pairs)
+    and any _, changed in pairs { letters_of(text) == [changed] }
+}
+
+// One reachable key types just these letters, either as it is or as accent keys could change it.
+pub spec fn has_provider(layers: [Layer], letters: [Char]) -> Bool {
+  any text: Text {
+    has_reachable_key(layers, text) and is_form_of(layers, letters, letters_of(text))
+  }
+}
+
 spec fn is_right(layers: [Layer], text: Str, reach: Reach) -> Bool {
   match reach {
     :taps(taps) => are_quickest(layers, taps, text)
-    :after_other_text => not can_be_typed(layers, text) and has_reachable_key(layers, text)
-    :unreachable => not can_be_typed(layers, text) and not has_reachable_key(layers, text)
+    :with_other_text => not can_be_typed(layers, text) and has_provider(layers, letters_of(text))
+    :unreachable => not can_be_typed(layers, text) and not has_provider(layers, letters_of(text))
   }
 }
 
@@ -43,17 +62,51 @@ pub fn Characters.of(keyboard: Keyboard, accents: Accents) -> Characters {
   proved require accents.layers == keyboard.layers
   claim result.layers == keyboard.layers
 
-  var reach = Map<Text, Reach>(), text_sizes = Set<Size>()
-  for text, reachable in texts_on_keys(keyboard) {
+  (on_keys, results) = (texts_on_keys(keyboard), accent_results(keyboard))
+  provided = provided_by(on_keys, accents)
+  var texts = Set.of(on_keys.keys()), reach = Map<Text, Reach>()
+  texts.add_all(results)
+  for text in texts {
     reach[text] = match spelling.shortest_taps(keyboard, accents, text) {
       some(taps) => :taps(taps)
-      none => if reachable { :after_other_text } else { :unreachable }
+      none => if provided.has(text.char_list()) { :with_other_text } else { :unreachable }
     }
-
-    text_sizes.add(text.size)
   }
 
-  Characters { reach, text_sizes, layers: proof_only(keyboard.layers) }
+  Characters {
+    reach,
+    need_accents: Set.of(results.keys().filter(text => on_keys.get(text) != true)),
+    provided_sizes: Set.of(provided.map(form => Size(form.size))),
+    provided,
+    layers: proof_only(keyboard.layers),
+  }
+}
+
+fn provided_by(on_keys: Map<Text, Bool>, accents: Accents) -> Set<List<Char>> {
+  var provided = Set<List<Char>>()
+  for text, is_reachable in on_keys {
+    if is_reachable { provided.add_all(accents.forms_of(text.char_list())) }
+  }
+
+  provided
+}
+
+// The results of all accent keys, whether or not they can be reached.
+fn accent_results(keyboard: Keyboard) -> Set<Text> {
+  claim every text: Text {
+    result.has(text) == any layer in keyboard.layers { has_result(layer, text) }
+  }
+
+  var results = Set<Text>()
+  for layer in keyboard.layers {
+    for key in layer.keys {
+      if key.action is :changes_next(pairs) | :changes_last(pairs) {
+        for _, changed in pairs { results.add(Text.from_chars([changed])) }
+      }
+    }
+  }
+
+  results
 }
 
 // For each text that's on a key, whether one of its keys can be reached.
@@ -97,87 +150,68 @@ fn texts_on_keys(keyboard: Keyboard) -> Map<Text, Bool> {
   is_reachable
 }
 
-// The word has this text in a place that includes its byte `at`.
-pub spec fn covers(word: [u8], text: [u8], at: Int) -> Bool {
-  any start in 0..=at { appears_at(word, text, start) and at < start + text.size }
+// One reachable key provides just this part of the word.
+pub spec fn is_provided_part(layers: [Layer], word: [Char], start: Int, end: Int) -> Bool {
+  0 <= start <= end <= word.size and has_provider(layers, word[start..end])
 }
 
-// A reachable key could type this byte of the word. A key such as "qu" provides its letters only
+// A reachable key provides this letter of the word. A key such as "qu" provides its letters only
 // where the word has all of them.
-pub spec fn is_provided(layers: [Layer], word: [u8], at: Int) -> Bool {
-  any text: Text { has_reachable_key(layers, text) and covers(word, text, at) }
+pub spec fn is_provided(layers: [Layer], word: [Char], at: Int) -> Bool {
+  any start in 0..=at {
+    any end in at + 1..=word.size { is_provided_part(layers, word, start, end) }
+  }
 }
 
 // This is one code point, which the word has in a place that no key provides. No taps type it by
 // itself.
-pub spec fn is_missing(layers: [Layer], word: [u8], character: Str) -> Bool {
-  character.char_count() == 1 and not can_be_typed(layers, character) and any at in 0..word.size {
-    covers(word, character, at) and not is_provided(layers, word, at)
+pub spec fn is_missing(layers: [Layer], word: [Char], character: Str) -> Bool {
+  not can_be_typed(layers, character) and any at, letter in word {
+    letters_of(character) == [letter] and not is_provided(layers, word, at)
   }
 }
 
-// This byte of the word is provided by a key, or else it's in one of the missing characters.
-pub spec fn is_accounted_for(layers: [Layer], word: [u8], missing: [Text], at: Int) -> Bool {
-  is_provided(layers, word, at) or any character in missing { covers(word, character, at) }
+// This letter of the word is provided by a key, or else it's one of the missing characters.
+pub spec fn is_accounted_for(layers: [Layer], word: [Char], missing: [Text], at: Int) -> Bool {
+  is_provided(layers, word, at)
+    or (word.get(at) is some(letter)
+      and any character in missing { letters_of(character) == [letter] })
 }
 
 // Returns the word's code points that no reachable key provides, once each.
-pub fn Characters.missing_from(self, word: Str) -> List<Text> {
-  claim every character in result { is_missing(@layers, word, character) }
-  claim every at in 0..word.size { is_accounted_for(@layers, word, result, at) }
+pub fn Characters.missing_from(self, text: Str) -> List<Text> {
+  claim every character in result { is_missing(@layers, letters_of(text), character) }
+  claim every at in 0..letters_of(text).size {
+    is_accounted_for(@layers, letters_of(text), result, at)
+  }
 
-  var missing = Set<Text>(), start = 0, provided_to = 0
-  while start < word.size {
-    invariant 0 <= start <= word.size
-    invariant is_provided_to(@layers, word, start, provided_to)
+  word = text.char_list()
+  var missing = Set<Text>(), provided_to = 0
+  for at, letter in word {
+    invariant is_provided_to(@layers, word, at, provided_to)
     invariant every each in missing { is_missing(@layers, word, each) }
-    invariant every i in 0..start { is_accounted_for(@layers, word, missing.keys(), i) }
+    invariant every i in 0..at { is_accounted_for(@layers, word, missing.keys(), i) }
 
-    character = word[start..].first_chars(1)
-    prove appears_at(word, character, start)
-    for at in start..start + character.size {
-      invariant is_provided_to(@layers, word, at, provided_to)
-      invariant every each in missing { is_missing(@layers, word, each) }
-      invariant every i in 0..at { is_accounted_for(@layers, word, missing.keys(), i) }
-
-      provided_to = max(provided_to, at + @longest_key_at(word, at))
-      prove (at < provided_to) == is_provided(@layers, word, at)
-      prove covers(word, character, at)
-      proof typed_text_is_provided(@layers, word, character, start)
-      if provided_to <= at { missing.add(character) }
-    }
-
-    start += character.size
+    provided_to = max(provided_to, at + @longest_key_at(word, at))
+    if at < provided_to { continue }
+    character = Text.from_chars([letter])
+    proof typed_text_is_provided(@layers, character)
+    missing.add(character)
   }
 
   missing.keys()
 }
 
-// The size of the longest reachable text that the word has at this byte, or 0 if there's none.
-fn Characters.longest_key_at(self, word: Str, at: Int) -> Int {
-  claim every i in at..at + result { is_provided(@layers, word, i) }
-  claim every text: Text {
-    if has_reachable_key(@layers, text) and appears_at(word, text, at) { text.size <= result }
+// The most letters that one key provides from this place in the word, which may be 0.
+fn Characters.longest_key_at(self, word: [Char], at: Size) -> Int {
+  claim result == 0 or is_provided_part(@layers, word, at, at + result)
+  claim every end in at..=word.size {
+    if is_provided_part(@layers, word, at, end) { end <= at + result }
   }
 
   var longest = 0
-  for size in @text_sizes {
-    invariant longest >= 0 and every i in at..at + longest { is_provided(@layers, word, i) }
-    invariant every text: Text {
-      if has_reachable_key(@layers, text) and appears_at(word, text, at) {
-        text.size <= longest or _rest.has(text.size)
-      }
-    }
-
-    prove every text: Text {
-      if text.size == size > 0 and appears_at(word, text, at) { word.slice(at, at + size) == text }
-    } by {
-      utf8_match(word, text, at)
-    }
-
-    text = word.slice(at, at + size) else continue
-    if @reach.get(text) is some(reach) and reach is not :unreachable {
-      proof typed_text_is_provided(@layers, word, text, at)
+  for size in @provided_sizes {
+    if size <= word.size - at and @provided.has(word[at..at + size]) {
       longest = max(longest, size)
     }
   }

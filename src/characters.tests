@@ -20,7 +20,7 @@ test "a layer that nothing opens provides no characters" {
 
 test "a character that can only follow another isn't missing" {
   characters = characters_of("layer first returns to rest/[A]/layer rest returns to first/[a]")
-  expect characters.reach["a"] == :after_other_text
+  expect characters.reach["a"] == :with_other_text
   expect characters.missing_from("Aañ") == ["ñ"]
 }
 
@@ -46,4 +46,29 @@ test "a key for several letters provides them only together" {
   expect characters.missing_from("quiz") == ["z"]
   expect characters.missing_from("quiq") == ["q"]
   expect characters_of("layer main/[कू][त]").missing_from("कूतू") == ["\u{0942}"]
+}
+
+test "a key provides its text with one change to its first letter, and then any to its last" {
+  characters = characters_of(
+    `key [>] changes next "ab bc yz"/key [<] changes last "bx xy"/layer main/[a][>][<]`
+  )
+  expect characters.missing_from("abcxyz") == ["c", "z"]
+}
+
+test "a key for several letters provides its changed letters only at its ends" {
+  characters = characters_of(
+    `key [>] changes next "oô"/key [<] changes last "oó"/key [o] types "ooo"/layer main/[o][>][<]`
+  )
+  expect characters.missing_from("ôoó!") == ["!"]
+  expect characters.missing_from("óoô") == ["ó", "o", "ô"]
+  expect characters.reach.into_list()
+    == [("ooo", :taps([0])), ("ô", :unreachable), ("ó", :unreachable)]
+}
+
+test "an accent key that can't be reached provides nothing, but its results are listed" {
+  characters = characters_of(
+    "key [´] changes {each("next", "last")} \"eé\"/layer main/[e]/layer lost returns to main/[´]"
+  )
+  expect characters.reach["é"] == :unreachable
+  expect characters.missing_from("eé") == ["é"]
 }

@@ -78,7 +78,7 @@ fn pairs_object(pairs: Pairs) -> Map<Text, Text> {
 fn character_entry(text: Str, reach: Reach) -> CharacterEntry {
   match reach {
     :taps(taps) => CharacterEntry { text, reachable: true, taps }
-    :after_other_text => CharacterEntry { text, reachable: true, taps: none }
+    :with_other_text => CharacterEntry { text, reachable: true, taps: none }
     :unreachable => CharacterEntry { text, reachable: false, taps: none }
   }
 }

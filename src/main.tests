@@ -178,6 +178,38 @@ test "keys that can't be reached, or not in a word's order, are explained" with 
   })
 }
 
+test "a text with no taps is explained by whether it's an accent's result" with scenarios {
+  drawn = """
+    key [´] changes last "aá eé oó uú"
+    key [q] types "qu"
+    key [Q] types "qú"
+    layer first returns to second
+    [A][ ][ ][ ][ ]
+    layer second returns to first
+    [a][e][é][q][´]
+    layer lost returns to first
+    [Q][ó][ ][ ][ ]
+    """
+  ending = """
+      "é"  only after typing something else
+      "qu"  only after typing something else
+      "qú"  only after typing something else
+      "ó"  can't be made by itself
+      "á"  can't be made by itself
+      "ú"  can't be made by itself
+
+    Characters that can't be typed
+      "ó"  U+00F3  needed by 0 words
+      "ú"  U+00FA  needed by 0 words
+
+    """
+  with_tool(() => {
+    write_file("odd", drawn)
+    run = run_command("odd -s 50x9")
+    expect run.exit_code == 0 and run.stdout.ends_with(ending)
+  })
+}
+
 test "--json writes the same report for a program" with scenarios {
   expected = `{"width":90,"height":10,"regions":[`
     + `{"x":0,"y":0,"width":30,"height":10},{"x":30,"y":0,"width":30,"height":10},`

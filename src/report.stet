@@ -1,11 +1,11 @@
 // Everything that the command has to say, whichever format it's written in.
 import unicode
 import ./accents { Accents }
-import ./characters { Characters, has_reachable_key, is_accounted_for, is_missing }
+import ./characters { Characters, has_provider, has_reachable_key, is_accounted_for, is_missing }
 import ./drawing { Drawing }
 import ./keyboard { Keyboard }
 import ./regions { Region, ScreenSize }
-import ./spelling { are_quickest, can_be_typed }
+import ./spelling { are_quickest, can_be_typed, letters_of }
 import ./text_file
 
 pub type Outcome =
@@ -41,9 +41,11 @@ spec fn is_right(keyboard: Keyboard, word: Word) -> Bool {
   match word.outcome {
     :taps(taps) => are_quickest(keyboard.layers, taps, word.text)
     :impossible(missing) => not can_be_typed(keyboard.layers, word.text)
-      and (every character in missing { is_missing(keyboard.layers, word.text, character) })
-      and every at in 0..word.text.size {
-        is_accounted_for(keyboard.layers, word.text, missing, at)
+      and (every character in missing {
+        is_missing(keyboard.layers, letters_of(word.text), character)
+      })
+      and every at in 0..letters_of(word.text).size {
+        is_accounted_for(keyboard.layers, letters_of(word.text), missing, at)
       }
   }
 }
@@ -122,13 +124,14 @@ spec fn lacks(word: Word, character: Text) -> Bool {
   word.outcome is :impossible(missing) and missing.has(character)
 }
 
-// The characters that can't be typed. One that's only drawn on a layer that can't be reached is
+// The characters that can't be typed. A key's text or an accent's result that can't be reached is
 // listed even if no word needs it.
 pub fn Report.untypable(self) -> NeededBy {
   // Nobody is sent to add a key that pupils already have.
   claim every character, _ in result {
     not can_be_typed(@keyboard.layers, character)
       and not has_reachable_key(@keyboard.layers, character)
+      and not has_provider(@keyboard.layers, letters_of(character))
   }
 
   claim every character: Text {

@@ -76,7 +76,8 @@ fn character_list(report: Report) -> Text {
   for character, reach in report.characters.reach {
     how = match reach {
       :taps(taps) => tap_labels(report.keyboard, taps)
-      :after_other_text => "only after typing something else"
+      _ if report.characters.need_accents.has(character) => "can't be made by itself"
+      :with_other_text => "only after typing something else"
       :unreachable => "only on a layer that can't be reached"
     }
 

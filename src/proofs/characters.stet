@@ -1,20 +1,17 @@
 // Why a character that no reachable key provides can't be typed.
 part of characters
 
-// The keys whose texts begin before `at` provide the bytes from there to `end`, and no later ones.
-spec fn is_provided_to(layers: [Layer], word: [u8], at: Int, end: Int) -> Bool {
-  (every i in at..end { is_provided(layers, word, i) }) and every text: Text {
-    every start in 0..at {
-      if has_reachable_key(layers, text) and appears_at(word, text, start) {
-        start + text.size <= end
-      }
+// The keys whose texts begin before `at` provide the letters from there to `to`, and no later ones.
+spec fn is_provided_to(layers: [Layer], word: [Char], at: Int, to: Int) -> Bool {
+  (every i in at..to { is_provided(layers, word, i) }) and every start in 0..at {
+    every end in start..=word.size {
+      if is_provided_part(layers, word, start, end) { end <= to }
     }
   }
 }
 
-proof fn typed_text_is_provided(layers: [Layer], word: [u8], text: Str, start: Int) {
-  require appears_at(word, text, start)
+proof fn typed_text_is_provided(layers: [Layer], text: Str) {
   claim if can_be_typed(layers, text) {
-    every at in start..start + text.size { is_provided(layers, word, at) }
+    every at in 0..letters_of(text).size { is_provided(layers, letters_of(text), at) }
   }
 }
