@@ -254,6 +254,256 @@ test "both reports give an accent key's pairs in their written order" with scena
   })
 }
 
+// Runs the command on a drawing and one list.
+fn run_on(drawn: Str, words: Str, options: Str) -> CommandResult {
+  write_file("keys.txt", drawn)
+  write_file("words.txt", words)
+  run_command("keys.txt words.txt {options}")
+}
+
+test "an accent is tapped before shift, and a result with no letter is untypable" with scenarios {
+  drawn = """
+    key [´] changes next "eé  EÉ aá"
+    key [up] opens shift
+    layer main
+    [ e ][ t ][ ´ ][ up ]
+    layer shift returns to main
+    [ E ][ T ][ ´ ][ up ]
+    """
+  expected = """
+    Touch regions in 210x40 pixels
+    key    x  y  width  height  main  shift
+      0    0  0     50      40  [e]   [E]
+      1   50  0     50      40  [t]   [T]
+      2  100  0     50      40  [´]   [´]
+      3  150  0     60      40  [up]  [up]
+
+    Layer main
+      [´] changes next "eé EÉ aá"
+      [up] opens shift
+    Layer shift returns to main
+      [´] changes next "eé EÉ aá"
+      [up] opens shift
+
+    Characters
+      "e"  [e]
+      "t"  [t]
+      "E"  [up][E]
+      "T"  [up][T]
+      "é"  [´][e]
+      "É"  [´][up][E]
+      "á"  can't be made by itself
+
+    Words in words.txt
+      Été               [´][up][E][t][´][e]
+      té                [t][´][e]
+      Te                [up][T][e]
+      tè                can't be typed: no key for "è"
+
+    Characters that can't be typed
+      "è"  U+00E8  needed by 1 word
+      "á"  U+00E1  needed by 0 words
+
+    3 of 4 words can be typed.
+
+    """
+  with_tool(() => {
+    expect run_on(drawn, "Été\nté\nTe\ntè\n", "--size 210x40")
+      == CommandResult { exit_code: 1, stdout: expected }
+  })
+}
+
+test "`changes last` can be tapped again and again" with scenarios {
+  drawn = """
+    layer main
+    [ は ][ ゛ ][ ん ]
+    key [゛] changes last "はば ばぱ ぱは"
+    """
+  expected = `{"width":180,"height":40,"regions":[{"x":0,"y":0,"width":60,"height":40},`
+    + `{"x":60,"y":0,"width":60,"height":40},{"x":120,"y":0,"width":60,"height":40}],`
+    + `"layers":[{"name":"main","keys":[{"label":"は","types":"は","next_layer":0},`
+    + `{"label":"゛","changes_last":{"は":"ば","ば":"ぱ","ぱ":"は"},"next_layer":0},`
+    + `{"label":"ん","types":"ん","next_layer":0}]}],"characters":[`
+    + `{"text":"は","reachable":true,"taps":[0]},{"text":"ん","reachable":true,"taps":[2]},`
+    + `{"text":"ば","reachable":true,"taps":[0,1]},`
+    + `{"text":"ぱ","reachable":true,"taps":[0,1,1]}],"lists":[{"name":"words.txt","words":[`
+    + `{"word":"ぱん","line":1,"taps":[0,1,1,2]},{"word":"ばば","line":2,"taps":[0,1,0,1]},`
+    + `{"word":"はは","line":3,"taps":[0,0]}]}],"untypable":[]}`
+  with_tool(() => {
+    expect run_on(drawn, "ぱん\nばば\nはは\n", "--size 180x40 --json")
+      == CommandResult { stdout: "{expected}\n" }
+  })
+}
+
+test "both kinds of accent combine, and a changed \"qu\" provides no letter alone" with scenarios {
+  drawn = """
+    key [qu] types "qu"
+    key [^] changes next "aâ"
+    key [´] changes last "aá âấ uú"
+    layer main
+    [ a ][ m ][ qu ][ ^ ][ ´ ]
+    """
+  expected = `{"width":260,"height":40,"regions":[{"x":0,"y":0,"width":50,"height":40},`
+    + `{"x":50,"y":0,"width":50,"height":40},{"x":100,"y":0,"width":60,"height":40},`
+    + `{"x":160,"y":0,"width":50,"height":40},{"x":210,"y":0,"width":50,"height":40}],`
+    + `"layers":[{"name":"main","keys":[{"label":"a","types":"a","next_layer":0},`
+    + `{"label":"m","types":"m","next_layer":0},{"label":"qu","types":"qu","next_layer":0},`
+    + `{"label":"^","changes_next":{"a":"â"},"next_layer":0},`
+    + `{"label":"´","changes_last":{"a":"á","â":"ấ","u":"ú"},"next_layer":0}]}],`
+    + `"characters":[{"text":"a","reachable":true,"taps":[0]},`
+    + `{"text":"m","reachable":true,"taps":[1]},{"text":"qu","reachable":true,"taps":[2]},`
+    + `{"text":"â","reachable":true,"taps":[3,0]},`
+    + `{"text":"á","reachable":true,"taps":[0,4]},`
+    + `{"text":"ấ","reachable":true,"taps":[3,0,4]},{"text":"ú","reachable":false}],`
+    + `"lists":[{"name":"words.txt","words":[{"word":"ấm","line":1,"taps":[3,0,4,1]},`
+    + `{"word":"quá","line":2,"taps":[2,0,4]},{"word":"qú","line":3,"taps":[2,4]},`
+    + `{"word":"mú","line":4,"missing":["ú"]},{"word":"mâm","line":5,"taps":[1,3,0,1]}]}],`
+    + `"untypable":[{"text":"ú","needed_by":["mú"]}]}`
+  with_tool(() => {
+    expect run_on(drawn, "ấm\nquá\nqú\nmú\nmâm\n", "--size 260x40 --json")
+      == CommandResult { exit_code: 1, stdout: "{expected}\n" }
+  })
+}
+
+test "an accent key leads to the layer that typing would" with scenarios {
+  drawn = """
+    layer main returns to second
+    [ a ][ ´ ]
+    key [´] changes next "aá EÉ"
+    layer second returns to main
+    [ E ][   ]
+    layer lost returns to main
+    [ á ][ ` ]
+    key [`] changes last "aà"
+    """
+  expected = """
+    Touch regions in 100x40 pixels
+    key   x  y  width  height  main  second  lost
+      0   0  0     50      40  [a]   [E]     [á]
+      1  50  0     50      40  [´]   []      [`]
+
+    Layer main returns to second
+      [´] changes next "aá EÉ"
+    Layer second returns to main
+    Layer lost returns to main
+      [`] changes last "aà"
+
+    Characters
+      "a"  [a]
+      "E"  only after typing something else
+      "á"  can't be made by itself
+      "É"  [´][E]
+      "à"  can't be made by itself
+
+    Words in words.txt
+      áE                can't be typed: its keys can't be tapped in that order
+      aÉ                can't be typed: its keys can't be tapped in that order
+      à                 can't be typed: no key for "à"
+
+    Characters that can't be typed
+      "à"  U+00E0  needed by 1 word
+
+    0 of 3 words can be typed.
+
+    """
+  with_tool(() => {
+    expect run_on(drawn, "áE\naÉ\nà\n", "--size 100x40")
+      == CommandResult { exit_code: 1, stdout: expected }
+  })
+}
+
+test "a tap that changes nothing can be needed, and no word ends with an accent waiting"
+    with scenarios {
+  drawn = """
+    key [^] changes next "oô"
+    key [´] changes last "aá"
+    key [oo] types "oo"
+    layer main returns to letters
+    [ a ][ ^  ]
+    layer letters returns to tones
+    [ ^ ][ oo ]
+    layer tones returns to main
+    [ ´ ][    ]
+    """
+  expected = `{"width":110,"height":40,"regions":[{"x":0,"y":0,"width":50,"height":40},`
+    + `{"x":50,"y":0,"width":60,"height":40}],"layers":[{"name":"main","keys":[`
+    + `{"label":"a","types":"a","next_layer":1},{"label":"^","changes_next":{"o":"ô"},`
+    + `"next_layer":1}]},{"name":"letters","keys":[{"label":"^","changes_next":{"o":"ô"},`
+    + `"next_layer":2},{"label":"oo","types":"oo","next_layer":2}]},`
+    + `{"name":"tones","keys":[{"label":"´","changes_last":{"a":"á"},"next_layer":0},`
+    + `{"label":"","next_layer":2}]}],"characters":[`
+    + `{"text":"a","reachable":true,"taps":[0]},{"text":"oo","reachable":true},`
+    + `{"text":"ô","reachable":false},{"text":"á","reachable":true}],"lists":[`
+    + `{"name":"words.txt","words":[{"word":"á","line":1,"missing":[]},`
+    + `{"word":"áa","line":2,"taps":[0,0,0,0]},{"word":"ôo","line":3,"taps":[1,1]},`
+    + `{"word":"ôô","line":4,"missing":["ô"]}]}],`
+    + `"untypable":[{"text":"ô","needed_by":["ôô"]}]}`
+  with_tool(() => {
+    expect run_on(drawn, "á\náa\nôo\nôô\n", "--size 110x40 --json")
+      == CommandResult { exit_code: 1, stdout: "{expected}\n" }
+  })
+}
+
+test "accent keys compete with keys that type the same letter" with scenarios {
+  drawn = """
+    key [´] changes next "eé oó"
+    key [more] opens more
+    key [~] changes last "nñ éê"
+    layer main
+    [ e ][ more ][ ´ ][ o ][ n ]
+    layer more returns to main
+    [ é ][ ~    ][   ][   ][ ê ]
+    """
+  expected = """
+    Touch regions in 280x40 pixels
+    key    x  y  width  height  main    more
+      0    0  0     50      40  [e]     [é]
+      1   50  0     80      40  [more]  [~]
+      2  130  0     50      40  [´]     []
+      3  180  0     50      40  [o]     []
+      4  230  0     50      40  [n]     [ê]
+
+    Layer main
+      [more] opens more
+      [´] changes next "eé oó"
+    Layer more returns to main
+      [~] changes last "nñ éê"
+
+    Characters
+      "e"  [e]
+      "o"  [o]
+      "n"  [n]
+      "é"  [more][é]
+      "ê"  [more][ê]
+      "ó"  [´][o]
+      "ñ"  [n][more][~]
+
+    Words in words.txt
+      é                 [more][é]
+      óe                [´][o][e]
+      ño                [n][more][~][o]
+      êé                [more][ê][more][é]
+
+    4 of 4 words can be typed.
+
+    """
+  with_tool(() => {
+    expect run_on(drawn, "é\nóe\nño\nêé\n", "--size 280x40") == CommandResult { stdout: expected }
+  })
+}
+
+test "a drawing with a bad pair is refused at that line" with scenarios {
+  with_tool(() => {
+    expect run_on("layer main\n[ e ][ ´ ]\nkey [´] changes next \"eé aá eè\"\n", "", "-s 100x40")
+      == refusal(`keys.txt:3: "e" begins two pairs`)
+    expect run_on(
+      "key [´] changes last \"eé ąą\u{301}\"\nlayer main\n[ e ][ ´ ]\n",
+      "",
+      "-s 100x40",
+    ) == refusal("keys.txt:1: \"ąą\u{301}\" isn't two code points, a letter and its result")
+  })
+}
+
 const school_drawing: [u8] = embed "../examples/school.txt"
 const class_list: [u8] = embed "../examples/class-4.txt"
 
