@@ -11,9 +11,10 @@ fn document_for(sketch: Sketch) -> Document {
   json.decode<Document>(write(report))
 }
 
-// Acts as a tablet that knows nothing but the JSON, and touches the middle of each key.
-fn typed_on_tablet(document: Document, taps: [Int]) -> Text {
-  var text = "", layer = 0
+// Acts as a tablet that knows nothing but the JSON, and touches the middle of each key. Returns
+// none if an accent is left waiting.
+fn typed_on_tablet(document: Document, taps: [Int]) -> Text? {
+  var text = "", layer = 0, waiting: Map<Text, Text>? = none
   for tap in taps {
     aim = document.regions[tap]
     (x, y) = (aim.x + aim.width / 2, aim.y + aim.height / 2)
@@ -22,31 +23,40 @@ fn typed_on_tablet(document: Document, taps: [Int]) -> Text {
     }) else panic("the touch missed every key")
 
     key = document.layers[layer].keys[touched]
-    text += key.types else ""
+    if key.types is some(typed) {
+      first = typed.first_chars(1)
+      text += waiting?.get(first) else first
+      text += typed[first.size..]
+      waiting = none
+    }
+
+    if key.changes_next is some(pairs) { waiting = pairs }
+    if key.changes_last is some(pairs) and text.pop() is some(last) {
+      text += pairs.get("{last}") else "{last}"
+    }
+
     layer = key.next_layer
   }
 
-  text
+  if waiting is none { text } else { none }
 }
 
 test "the report agrees with a model that tries every tap" (seed: u64) {
   for sketch in usable_sketches(seed) {
-    (document, best, reachable) =
-      (document_for(sketch), sketch.best_taps(), sketch.reachable_texts())
+    (document, best, provided) = (document_for(sketch), sketch.best_taps(), sketch.provided_texts())
 
     expect document.lists[0].words.map(entry => copy entry.word) == short_words()
     for entry in document.lists[0].words {
       expect entry.taps == best.get(entry.word)
       if entry.taps is some(taps) { expect typed_on_tablet(document, taps) == entry.word }
       expect (entry.missing is none) == best.has(entry.word)
-      expect (entry.missing else []) == missing_letters(entry.word, reachable)
+      expect (entry.missing else []) == missing_letters(entry.word, provided)
     }
 
-    expect document.characters.map(entry => copy entry.text)
-      == sketch.texts_on(sketch.layer_numbers())
+    expect document.characters.map(entry => copy entry.text) == sketch.listed_texts()
     for entry in document.characters {
       // "ab" can be typed a letter at a time, even if its own key can't be reached.
-      expect entry.reachable == (reachable.has(entry.text) or best.has(entry.text))
+      expect entry.reachable == (provided.has(entry.text) or best.has(entry.text))
       expect entry.taps == best.get(entry.text)
       if entry.taps is some(taps) { expect typed_on_tablet(document, taps) == entry.text }
     }
@@ -69,13 +79,17 @@ test "each key is where it was drawn, and does what the drawing says" (seed: u64
 }
 
 fn expected_key(sketch: Sketch, layer: Int, label: Str) -> KeyEntry {
-  after = sketch.press(Screen { layer }, label)
+  (after, effect) = (sketch.press(Screen { layer }, label), sketch.effect(layer, label))
   KeyEntry {
     label,
     types: if after.text == "" { none } else { after.text },
-    changes_next: none,
-    changes_last: none,
-    sends: if sketch.effect(layer, label) is :sends(command) { command } else { none },
+    changes_next: if effect is :changes_next(pairs) { expected_pairs(pairs) } else { none },
+    changes_last: if effect is :changes_last(pairs) { expected_pairs(pairs) } else { none },
+    sends: if effect is :sends(command) { command } else { none },
     next_layer: after.layer,
   }
+}
+
+fn expected_pairs(pairs: Str) -> Map<Text, Text> {
+  Map.of(pairs.words().map(pair => pair.char_list()), pair => ("{pair[0]}", "{pair[1]}"))
 }

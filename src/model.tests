@@ -2,7 +2,14 @@
 // shares no code with the program.
 import random { Rng }
 
-pub type Effect = nothing | types(Text) | opens(Int) | sends(Text)
+// An accent's pairs are kept as they're written, as in "aá bé".
+pub type Effect =
+  | nothing
+  | types(Text)
+  | changes_next(Text)
+  | changes_last(Text)
+  | opens(Int)
+  | sends(Text)
 
 pub data Spot { row: Int, left: Int, right: Int }
 
@@ -10,18 +17,23 @@ pub data Spot { row: Int, left: Int, right: Int }
 pub data SketchLayer { labels: List<Text>, own: Map<Text, Effect>, returns_to: Int }
 pub data Sketch { spots: List<Spot>, common: Map<Text, Effect>, layers: List<SketchLayer> }
 
-// What a pupil sees.
-pub data Screen { text: Text = "", layer: Int = 0 }
+// What a pupil sees, and the pairs of any accent that's waiting.
+pub data Screen { text: Text = "", layer: Int = 0, waiting: Text = "" }
 
 // Few, so that keys often repeat and sequences tie.
 const labels: List<Text> = ["a", "a", "b", "b", "é", "あ", "[", "]", "", "ab", "up", "a b"]
 const texts: List<Text> = ["a", "b", "é", "ab", "ba", " ", "\u{301}", "b\u{301}"]
+const pair_letters = ['a', 'a', 'b', 'b', 'é', 'á', '\u{301}']
+
+// How many of a seed's keyboards have no accent keys. They come first.
+const plain_count = 8
 
 // Generated values lean toward the smallest, and those keyboards can type next to nothing. So a
 // test's parameter is just a seed.
 pub fn sketches(seed: u64) -> List<Sketch> {
   var rng = random.new(seed)
-  List.filled_by(8, _ => random_sketch(edit rng))
+  plain = List.filled_by(plain_count, _ => random_sketch(edit rng))
+  plain + List.filled_by(4, _ => random_sketch_with_accents(edit rng))
 }
 
 fn random_sketch(edit rng: Rng) -> Sketch {
@@ -41,6 +53,37 @@ fn random_sketch(edit rng: Rng) -> Sketch {
   }
 
   sketch
+}
+
+fn random_sketch_with_accents(edit rng: Rng) -> Sketch {
+  var sketch = random_sketch(edit rng)
+  for edit layer in sketch.layers {
+    for label in Set.of(layer.labels) {
+      // A shared `key` line has to stay in use.
+      if label == "" or (sketch.common.has(label) and not layer.own.has(label)) { continue }
+      match rng.below(5) {
+        0 => layer.own[label] = :changes_next(random_pairs(edit rng))
+        1 => layer.own[label] = :changes_last(random_pairs(edit rng))
+        else => {}
+      }
+    }
+  }
+
+  sketch
+}
+
+fn random_pairs(edit rng: Rng) -> Text {
+  var pairs = Map<Char, Text>()
+  count = rng.between(1, 3)
+  while pairs.size < count {
+    letter = pair_letters[rng.below(pair_letters.size)]
+    pair = "{letter}{pair_letters[rng.below(pair_letters.size)]}"
+
+    // An accent after "a" would compose with it, and leave one code point.
+    if pair != "{letter}{letter}" and pair != "a\u{301}" { pairs[letter] = pair }
+  }
+
+  pairs.values().join(" ")
 }
 
 // Staggered rows of keys, with gaps and different widths. Each key has room for any label.
@@ -166,6 +209,8 @@ pub fn describe(label: Str, effect: Effect) -> Text {
   match effect {
     :nothing => panic("a blank key has no `key` line")
     :types(text) => "[{label}] types \"{text}\""
+    :changes_next(pairs) => "[{label}] changes next \"{pairs}\""
+    :changes_last(pairs) => "[{label}] changes last \"{pairs}\""
     :opens(layer) => "[{label}] opens l{layer}"
     :sends(command) => "[{label}] sends {command}"
   }
@@ -189,11 +234,40 @@ pub fn Sketch.effect(self, layer: Int, label: Str) -> Effect {
 }
 
 pub fn Sketch.press(self, screen: Screen, label: Str) -> Screen {
+  returned = Screen { ..screen, layer: @layers[screen.layer].returns_to }
   match @effect(screen.layer, label) {
-    :types(text) => Screen { text: screen.text + text, layer: @layers[screen.layer].returns_to }
+    :types(text) => Screen {
+      text: screen.text + change_first(text, screen.waiting),
+      layer: returned.layer,
+    }
+    :changes_next(pairs) => Screen { ..returned, waiting: pairs }
+    :changes_last(pairs) => Screen { ..returned, text: change_last(screen.text, pairs) }
     :opens(layer) => Screen { ..screen, layer }
     :nothing | :sends(_) => screen
   }
+}
+
+fn halves(pair: Str) -> (Str, Str) {
+  letter = pair.first_chars(1)
+  (letter, pair[letter.size..])
+}
+
+fn change_first(text: Str, pairs: Str) -> Text {
+  for pair in pairs.words() {
+    (letter, changed) = halves(pair)
+    if text.strip_prefix(letter) is some(rest) { return changed + rest }
+  }
+
+  text
+}
+
+fn change_last(text: Str, pairs: Str) -> Text {
+  for pair in pairs.words() {
+    (letter, changed) = halves(pair)
+    if text.strip_suffix(letter) is some(rest) { return rest + changed }
+  }
+
+  text
 }
 
 // The layers that any taps lead to. None is further away than there are layers.
@@ -230,6 +304,43 @@ pub fn Sketch.texts_on(self, numbers: [Int]) -> List<Text> {
 
 pub fn Sketch.reachable_texts(self) -> List<Text> { @texts_on(@layers_after(0).keys()) }
 
+fn Sketch.effects_on(self, numbers: [Int]) -> List<Effect> {
+  numbers.flat_map(layer => @layers[layer].labels.map(label => @effect(layer, label)))
+}
+
+// The reachable texts, in every way that reachable accent keys could change them.
+pub fn Sketch.provided_texts(self) -> List<Text> {
+  effects = @effects_on(@layers_after(0).keys())
+  var provided = Set.of(@reachable_texts())
+  for effect in effects {
+    :changes_next(pairs) = effect else continue
+    for text in @reachable_texts() { provided.add(change_first(text, pairs)) }
+  }
+
+  // No letter is more changes away than there are letters.
+  for _ in pair_letters {
+    for effect in effects {
+      :changes_last(pairs) = effect else continue
+      for text in provided.keys() { provided.add(change_last(text, pairs)) }
+    }
+  }
+
+  provided.keys()
+}
+
+// The result of every pair on any layer.
+pub fn Sketch.results(self) -> List<Text> {
+  @effects_on(@layer_numbers()).flat_map(effect => match effect {
+    :changes_next(pairs) | :changes_last(pairs) => pairs.words().map(pair => copy halves(pair).1)
+    else => []
+  })
+}
+
+// What the list of characters has.
+pub fn Sketch.listed_texts(self) -> List<Text> {
+  Set.of(@texts_on(@layer_numbers()) + @results()).keys()
+}
+
 const longest_word = 3
 
 // The fewest taps for every short text that can be typed. Of those, the one with earlier keys.
@@ -242,7 +353,7 @@ pub fn Sketch.best_taps(self) -> Map<Text, List<Int>> {
       for tap, label in reverse @layers[screen.layer].labels {
         (after, taps) = (@press(screen, label), ways[screen] + [Int(tap)])
         if after.text.char_count() > longest_word or not beats(taps, ways.get(after)) { continue }
-        if beats(taps, best.get(after.text)) { best[after.text] = taps }
+        if after.waiting == "" and beats(taps, best.get(after.text)) { best[after.text] = taps }
         ways[after] = taps
         changed.add(after)
       }
@@ -284,16 +395,16 @@ pub fn missing_letters(word: Str, provided: [Text]) -> List<Text> {
 
 // Each character that can't be typed, and the short words that need it.
 pub fn Sketch.untypable(self, best: Map<Text, List<Int>>) -> Map<Text, List<Text>> {
-  reachable = @reachable_texts()
+  provided = @provided_texts()
   var needed_by = Map<Text, List<Text>>()
   for word in short_words() {
-    for letter in missing_letters(word, reachable) {
+    for letter in missing_letters(word, provided) {
       needed_by.get_or_insert(letter, []).push_unique(word)
     }
   }
 
-  for text in @texts_on(@layer_numbers()) {
-    if not reachable.has(text) and not best.has(text) { _ = needed_by.get_or_insert(text, []) }
+  for text in @listed_texts() {
+    if not provided.has(text) and not best.has(text) { _ = needed_by.get_or_insert(text, []) }
   }
 
   needed_by
@@ -308,7 +419,11 @@ fn Sketch.backward(self) -> Sketch {
 }
 
 test "the random keyboards often have each thing that's worth comparing" {
-  usable = List.filled_by(25, seed => u64(seed)).flat_map(usable_sketches)
+  usable = List
+    .filled_by(25, seed => u64(seed))
+    .flat_map(
+      seed => sketches(seed)[..plain_count].filter(sketch => sketch.stranded_layers().is_empty())
+    )
   expect 100 <= usable.size <= 180  // Of 200, so some are rejected too.
   expect usable.count(sketch => sketch.layers_after(0).size >= 3) >= 10
   expect usable.count(sketch => sketch.layers_after(0).size < sketch.layers.size) >= 10
@@ -324,4 +439,33 @@ test "the random keyboards often have each thing that's worth comparing" {
   })
 
   expect overriding >= 10 and tied >= 10
+}
+
+// What each of these taps does.
+fn Sketch.effects_along(self, taps: [Int]) -> List<Effect> {
+  var screen = Screen {}, effects = List<Effect>()
+  for tap in taps {
+    label = @layers[screen.layer].labels[tap]
+    effects.push(@effect(screen.layer, label))
+    screen = @press(screen, label)
+  }
+
+  effects
+}
+
+test "the random keyboards' words often use each kind of accent, and sometimes both" {
+  var next = 0, last = 0, both = 0
+  for sketch in List.filled_by(50, seed => u64(seed)).flat_map(usable_sketches) {
+    best = sketch.best_taps()
+    for word in short_words() {
+      effects = sketch.effects_along(best.get(word) else continue)
+      has_next = effects.any(effect => effect is :changes_next(_))
+      has_last = effects.any(effect => effect is :changes_last(_))
+      if has_next { next += 1 }
+      if has_last { last += 1 }
+      if has_next and has_last { both += 1 }
+    }
+  }
+
+  expect next >= 200 and last >= 200 and both >= 50
 }

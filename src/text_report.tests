@@ -22,6 +22,7 @@ fn follow(sketch: Sketch, directions: Str) -> (List<Int>, Text) {
     rest = rest[shown[tap].size + 2..]
   }
 
+  expect screen.waiting == ""
   (taps, screen.text)
 }
 
@@ -33,10 +34,11 @@ fn said_of(subject: Str, line: Str) -> Text {
 test "following a word's labels types it, by the model's best taps" (seed: u64) {
   for sketch in usable_sketches(seed) {
     (lines, best) = (sections_for(sketch)[3], sketch.best_taps())
+    provided = sketch.provided_texts()
     expect lines.size == 1 + short_words().size
     for at, word in short_words() {
       said = said_of(word, lines[at + 1])
-      missing = missing_letters(word, sketch.reachable_texts())
+      missing = missing_letters(word, provided)
       if best.get(word) is some(taps) {
         expect follow(sketch, said) == (taps, word)
       } else if missing.is_empty() {
@@ -51,13 +53,15 @@ test "following a word's labels types it, by the model's best taps" (seed: u64) 
 test "following a character's labels types it, by the model's best taps" (seed: u64) {
   for sketch in usable_sketches(seed) {
     (lines, best) = (sections_for(sketch)[2], sketch.best_taps())
-    texts = sketch.texts_on(sketch.layer_numbers())
+    texts = sketch.listed_texts()
     expect lines.size == 1 + texts.size
     for at, text in texts {
       said = said_of("\"{text}\"", lines[at + 1])
       if best.get(text) is some(taps) {
         expect follow(sketch, said) == (taps, text)
-      } else if sketch.reachable_texts().has(text) {
+      } else if sketch.results().has(text) and not sketch.reachable_texts().has(text) {
+        expect said == "can't be made by itself"
+      } else if sketch.provided_texts().has(text) {
         expect said == "only after typing something else"
       } else {
         expect said == "only on a layer that can't be reached"
