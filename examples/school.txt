@@ -23,9 +23,13 @@ key [⇧] opens main
 
 layer accents returns to main
 [ à ][ è ][ é ][ ê ][ ë ][ ü ][ ú ][ í ][ ó ][ ô ]
-  [ á ][ â ][   ][   ][   ][   ][ ù ][ î ][ ï ]
+  [ á ][ â ][ ´ ][ ` ][ ^ ][ ¨ ][ ù ][ î ][ ï ]
 [  ⇧  ][   ][   ][ ç ][   ][   ][ ñ ][   ][  ⌫   ]
 [ 123 ][ abc][        space        ][   ][ enter ]
+key [´] changes next "aá eé ií oó uú AÁ EÉ IÍ OÓ UÚ"
+key [`] changes next "aà eè uù AÀ EÈ UÙ"
+key [^] changes next "aâ eê iî oô uû AÂ EÊ IÎ OÔ UÛ"
+key [¨] changes next "eë iï uü yÿ EË IÏ UÜ YŸ"
 
 layer numbers
 [ 1 ][ 2 ][ 3 ][ 4 ][ 5 ][ 6 ][ 7 ][ 8 ][ 9 ][ 0 ]

@@ -535,6 +535,22 @@ test "the example in README.md gives the taps that it shows" with scenarios {
   })
 }
 
+test "the example keyboard's accent keys make letters that have no key" with scenarios {
+  ending = """
+    Words in words.txt
+      École             [áé][´][⇧][E][c][o][l][e]
+      août              [a][o][áé][^][u][t]
+      Ángel             [áé][´][⇧][A][n][g][e][l]
+
+    3 of 3 words can be typed.
+
+    """
+  with_tool(() => {
+    run = run_on(school_drawing.utf8_lossy(), "École\naoût\nÁngel", "--size 1000x320")
+    expect run.exit_code == 0 and run.stdout.ends_with(ending)
+  })
+}
+
 test "a list that can't be read isn't skipped" with scenarios {
   with_tool(() => {
     expect run_command("keys missing -s 120x40") == refusal("missing: no such file or folder")
