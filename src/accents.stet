@@ -11,7 +11,11 @@ pub type Accents {
   // the same pairs share one, so a search needn't try an accent again for each layer that has it.
   pub readonly next: List<Pairs>,
   pub readonly next_indexes: Map<KeyId, Size>,
-  last_results: Results,                        // after any number of `changes last` taps
+  last_results: Results,  // after any number of `changes last` taps
+
+  // For each key of each layer, the first letter that it types, if no accent could change that. It
+  // lets a search pass over most keys quickly.
+  pub readonly fixed_initials: List<List<Char?>>,
   pub readonly layers: ProofOnly<List<Layer>>,  // of the keyboard that this describes
 }
 
@@ -86,12 +90,20 @@ pub fn Accents.of(keyboard: Keyboard) -> Accents {
 
   var last_results = Results()
   for letter, _ in one_tap { last_results[letter] = all_results(one_tap, letter) }
-  Accents { next, next_indexes, last_results, layers: proof_only(keyboard.layers) }
+  changeable = Set.of(one_tap.keys() + next.flat_map(pairs => pairs.keys()))
+  fixed_initials =
+    keyboard.layers.map(layer => layer.keys.map(key => fixed_initial(key.action, changeable)))
+  Accents { next, next_indexes, last_results, fixed_initials, layers: proof_only(keyboard.layers) }
 }
 
 // Whether `changes last` keys could turn the letter into `wanted`, if it isn't that already.
 pub fn Accents.can_turn(self, letter: Char, wanted: Char) -> Bool {
-  letter == wanted or (@last_results.get(letter) is some(results) and results.has(wanted))
+  if letter == wanted { return true }
+
+  // A search asks this of every key, so a keyboard with no such accents is spared the lookup.
+  not @last_results.is_empty()
+    and @last_results.get(letter) is some(results)
+    and results.has(wanted)
 }
 
 // The text as it is, and in each way that accent keys could change it.
@@ -118,6 +130,12 @@ fn Accents.endings_of(self, text: [Char]) -> Set<List<Char>> {
   }
 
   forms
+}
+
+fn fixed_initial(action: Action, changeable: Set<Char>) -> Char? {
+  :types(text) = action else return none
+  letter = try text.char_list().first()
+  if changeable.has(letter) { none } else { letter }
 }
 
 fn with_letter(take text: List<Char>, at: Int, letter: Char) -> List<Char> {

@@ -137,8 +137,9 @@ fn Search.after_tap(self, from: Place, tap: Int) -> Place? {
     }
     :changes_last(pairs) => {
       place = Place { ..from, layer: layer.after_typing }
-      last = from.stand_in else @word.get(from.typed - 1) else return place
-      @ending_in(place, pairs.get(last) else last)
+      wanted = @word.get(from.typed - 1) else return place
+      last = from.stand_in else wanted
+      @ending_in(place, pairs.get(last) else last, wanted)
     }
     :opens(next) => Place { ..from, layer: next }
     :blank => from
@@ -148,20 +149,20 @@ fn Search.after_tap(self, from: Place, tap: Int) -> Place? {
 
 fn Search.after_letter(self, from: Place, letter: Char) -> Place? {
   if from.stand_in is not none { return none }  // Nothing could change it after this.
+  wanted = try @word.get(from.typed)
   shown = if from.waiting is some(index) {
     @accents.next[index].get(letter) else letter
   } else {
     letter
   }
 
-  @ending_in(Place { ..from, typed: from.typed + 1, waiting: none }, shown)
+  @ending_in(Place { ..from, typed: from.typed + 1, waiting: none }, shown, wanted)
 }
 
 // The place with this as its last letter, or none if that could never become the word's.
-fn Search.ending_in(self, place: Place, last: Char) -> Place? {
-  wanted = try @word.get(place.typed - 1)
-  if not @accents.can_turn(last, wanted) { return none }
-  Place { ..place, stand_in: if last == wanted { none } else { last } }
+fn Search.ending_in(self, place: Place, last: Char, wanted: Char) -> Place? {
+  if last == wanted { return Place { ..place, stand_in: none } }
+  if @accents.can_turn(last, wanted) { Place { ..place, stand_in: last } } else { none }
 }
 
 fn Search.ends_at(self, place: Place) -> Bool {
@@ -183,13 +184,15 @@ fn advance(search: Search, edit arrivals: Arrivals, frontier: [Place], depth: In
     invariant extends(old arrivals, arrivals, found, depth + 1)
     invariant every i in 0..at { is_explored(search, arrivals, frontier[i], depth) }
 
-    for tap in 0..search.layers[from.layer].keys.size {
+    wanted = search.word.get(from.typed)
+    for tap, initial in search.accents.fixed_initials[from.layer] {
       invariant extends(old arrivals, arrivals, found, depth + 1)
       invariant every i in 0..at { is_explored(search, arrivals, frontier[i], depth) }
       invariant every done in 0..tap { is_followed(search, arrivals, from, done, depth) }
 
+      if initial is some(letter) and letter != wanted { continue }
       place = search.after_tap(from, tap) else continue
-      if arrivals.has(place) { continue }
+      if place == from or arrivals.has(place) { continue }
       arrivals[place] = Arrival { depth: depth + 1, from, tap }
       found.push(place)
     }
