@@ -1,9 +1,9 @@
 // Works out which characters a keyboard can type, and how each is reached.
 part proofs/characters
 
-import ./accents { Accents, is_form_of }
+import ./accents { Accents, is_form_of, is_next_pair }
 import ./keyboard { Key, Keyboard, Layer, Route, can_be_shown, main_layer }
-import ./spelling { are_quickest, can_be_typed, letters_of, spells }
+import ./spelling { Tablet, are_quickest, can_be_typed, fresh_tablet, letters_of, spells, tapped }
 
 pub type Reach =
   | taps(List<Int>)  // the fewest, from the main layer
@@ -40,7 +40,7 @@ pub spec fn has_result(layer: Layer, text: Str) -> Bool {
 
 spec fn gives_result(key: Key, text: Str) -> Bool {
   key.action is :changes_next(pairs) | :changes_last(pairs)
-    and any _, changed in pairs { letters_of(text) == [changed] }
+    and any _, changed in pairs { text == "{changed}" }
 }
 
 // One reachable key types just these letters, either as it is or as accent keys could change it.
@@ -59,14 +59,18 @@ spec fn is_right(layers: [Layer], text: Str, reach: Reach) -> Bool {
 }
 
 pub fn Characters.of(keyboard: Keyboard, accents: Accents) -> Characters {
-  proved require accents.layers == keyboard.layers
-  claim result.layers == keyboard.layers
+  proved require identical(accents.layers, keyboard.layers)
+  claim identical(result.layers, keyboard.layers)
 
   (on_keys, results) = (texts_on_keys(keyboard), accent_results(keyboard))
   provided = provided_by(on_keys, accents)
   var texts = Set.of(on_keys.keys()), reach = Map<Text, Reach>()
   texts.add_all(results)
+  prove every text: Text { texts.has(text) == (on_keys.has(text) or results.has(text)) }
   for text in texts {
+    invariant every each: Text { reach.has(each) == (texts.has(each) and not _rest.has(each)) }
+    invariant every each, how in reach { is_right(keyboard.layers, each, how) }
+
     reach[text] = match spelling.shortest_taps(keyboard, accents, text) {
       some(taps) => :taps(taps)
       none => if provided.has(text.char_list()) { :with_other_text } else { :unreachable }
@@ -83,8 +87,25 @@ pub fn Characters.of(keyboard: Keyboard, accents: Accents) -> Characters {
 }
 
 fn provided_by(on_keys: Map<Text, Bool>, accents: Accents) -> Set<List<Char>> {
+  proved require every text: Text {
+    (on_keys.get(text) == true) == has_reachable_key(accents.layers, text)
+  }
+
+  claim every form: List<Char> { result.has(form) == has_provider(accents.layers, form) }
+
   var provided = Set<List<Char>>()
   for text, is_reachable in on_keys {
+    invariant every form in provided { has_provider(accents.layers, form) }
+    invariant every done: Text {
+      every form: List<Char> {
+        if on_keys.get(done) == true
+            and not _rest.has(done)
+            and is_form_of(accents.layers, form, letters_of(done)) {
+          provided.has(form)
+        }
+      }
+    }
+
     if is_reachable { provided.add_all(accents.forms_of(text.char_list())) }
   }
 
@@ -98,15 +119,30 @@ fn accent_results(keyboard: Keyboard) -> Set<Text> {
   }
 
   var results = Set<Text>()
-  for layer in keyboard.layers {
-    for key in layer.keys {
-      if key.action is :changes_next(pairs) | :changes_last(pairs) {
-        for _, changed in pairs { results.add(Text.from_chars([changed])) }
+  for index, layer in keyboard.layers {
+    invariant every text: Text {
+      results.has(text) == any i in 0..index { has_result(keyboard.layers[i], text) }
+    }
+
+    spec before = results
+    for at, key in layer.keys {
+      invariant every text: Text {
+        results.has(text)
+          == (before.has(text) or any i in 0..at { gives_result(layer.keys[i], text) })
       }
+
+      results.extend(results_of(key))
     }
   }
 
   results
+}
+
+fn results_of(key: Key) -> List<Text> {
+  claim every text: Text { result.has(text) == gives_result(key, text) }
+
+  :changes_next(pairs) | :changes_last(pairs) = key.action else return []
+  pairs.values().map(changed => "{changed}")
 }
 
 // For each text that's on a key, whether one of its keys can be reached.
@@ -164,11 +200,13 @@ pub spec fn is_provided(layers: [Layer], word: [Char], at: Int) -> Bool {
 }
 
 // This is one code point, which the word has in a place that no key provides. No taps type it by
-// itself.
+// itself, and no key provides it by itself.
 pub spec fn is_missing(layers: [Layer], word: [Char], character: Str) -> Bool {
-  not can_be_typed(layers, character) and any at, letter in word {
-    letters_of(character) == [letter] and not is_provided(layers, word, at)
-  }
+  not can_be_typed(layers, character)
+    and not has_provider(layers, letters_of(character))
+    and any at, letter in word {
+      letters_of(character) == [letter] and not is_provided(layers, word, at)
+    }
 }
 
 // This letter of the word is provided by a key, or else it's one of the missing characters.
@@ -193,9 +231,13 @@ pub fn Characters.missing_from(self, text: Str) -> List<Text> {
     invariant every i in 0..at { is_accounted_for(@layers, word, missing.keys(), i) }
 
     provided_to = max(provided_to, at + @longest_key_at(word, at))
+    prove (at < provided_to) == is_provided(@layers, word, at)
     if at < provided_to { continue }
     character = Text.from_chars([letter])
-    proof typed_text_is_provided(@layers, character)
+    prove letters_of(character) == [letter]
+    prove word[at..at + 1] == [letter]
+    prove not is_provided_part(@layers, word, at, at + 1)
+    proof typed_letter_is_provided(@layers, character)
     missing.add(character)
   }
 
@@ -211,6 +253,11 @@ fn Characters.longest_key_at(self, word: [Char], at: Size) -> Int {
 
   var longest = 0
   for size in @provided_sizes {
+    invariant longest == 0 or is_provided_part(@layers, word, at, at + longest)
+    invariant every end in at..=word.size {
+      if is_provided_part(@layers, word, at, end) { end <= at + longest or _rest.has(end - at) }
+    }
+
     if size <= word.size - at and @provided.has(word[at..at + size]) {
       longest = max(longest, size)
     }

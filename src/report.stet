@@ -29,8 +29,8 @@ pub type Report {
   claim every j in 0..@regions.size {
     every i in 0..j { regions.are_apart(@regions[i], @regions[j]) }
   }
-  claim @accents.layers == @keyboard.layers
-  claim @characters.layers == @keyboard.layers
+  claim identical(@accents.layers, @keyboard.layers)
+  claim identical(@characters.layers, @keyboard.layers)
   claim every list in @lists {
     every word in list.words { is_right(@keyboard, word) }
   }
@@ -149,6 +149,7 @@ pub fn Report.untypable(self) -> NeededBy {
     }
   }
 
+  proof characters.keys_provide_their_texts(@keyboard.layers)
   var needed_by = NeededBy()
   for at, list in @lists {
     invariant every character: Text {

@@ -1,8 +1,8 @@
 // Finds the fewest taps that type a word.
 part proofs/spelling
 
-import ./accents { Accents, KeyId }
-import ./keyboard { Keyboard, Layer, Pairs, Route, main_layer }
+import ./accents { Accents, KeyId, is_ending_of }
+import ./keyboard { Keyboard, Layer, Pairs, Route, can_be_shown, main_layer }
 
 // All that a tablet keeps track of while a word is typed.
 pub spec data Tablet { text: List<Char>, layer: Int, waiting: Pairs? }
@@ -17,19 +17,18 @@ pub spec fn changed_at(text: [Char], at: Int, pairs: Pairs) -> [Char] {
   text.with_item_at(at, pairs.get(letter) else letter)
 }
 
+// The tablet once a key has typed these letters, which ends any wait.
+pub spec fn with_letters(tablet: Tablet, letters: [Char]) -> Tablet {
+  added = if tablet.waiting is some(pairs) { changed_at(letters, 0, pairs) } else { letters }
+  Tablet { ..tablet, text: tablet.text + added, waiting: none }
+}
+
 // The tablet after a tap. It's none after a command, since only the tablet knows what that would do
 // to the text.
 pub spec fn tapped(layers: [Layer], tablet: Tablet, tap: Int) -> Tablet? {
   layer = try layers.get(tablet.layer)
   match (try layer.keys.get(tap)).action {
-    :types(text) => {
-      added = match tablet.waiting {
-        some(pairs) => changed_at(letters_of(text), 0, pairs)
-        none => letters_of(text)
-      }
-
-      Tablet { text: tablet.text + added, layer: layer.after_typing, waiting: none }
-    }
+    :types(text) => with_letters(Tablet { ..tablet, layer: layer.after_typing }, letters_of(text))
     :changes_next(pairs) => Tablet { ..tablet, layer: layer.after_typing, waiting: pairs }
     :changes_last(pairs) => {
       text = changed_at(tablet.text, tablet.text.size - 1, pairs)
@@ -71,7 +70,8 @@ data Place {
 data Arrival { depth: Int, from: Place, tap: Size }
 type Arrivals = Map<Place, Arrival>
 
-data Search { layers: [Layer], accents: read Accents, word: [Char] }
+type Search { layers: [Layer], accents: read Accents, word: [Char] }
+  claim keyboard.are_linked(@layers) and identical(@accents.layers[..], @layers)
 
 const start = Place { typed: 0, stand_in: none, layer: main_layer, waiting: none }
 
@@ -80,7 +80,7 @@ const start = Place { typed: 0, stand_in: none, layer: main_layer, waiting: none
 // The search is breadth first, over the whole word. The quickest way to each letter in turn isn't
 // enough, since a caps lock only pays off later, and a key such as "ch" may lead to a dead end.
 pub fn shortest_taps(keyboard: Keyboard, accents: Accents, text: Str) -> List<Int>? {
-  proved require accents.layers == keyboard.layers
+  proved require identical(accents.layers, keyboard.layers)
   claim if result is some(taps) {
     spells(keyboard.layers, fresh_tablet(), taps, letters_of(text))
   }
@@ -124,13 +124,21 @@ pub fn shortest_taps(keyboard: Keyboard, accents: Accents, text: Str) -> List<In
 
 // Returns where a tap leads, or none if it would spoil the word.
 fn Search.after_tap(self, from: Place, tap: Int) -> Place? {
+  claim never panics
+  claim terminates
+  claim if is_valid(self, from) {
+    stands_for(self, result, tapped(@layers, tablet_at(self, from), tap))
+  }
+
+  prove if is_valid(self, from) {
+    can_be_shown(@layers, keyboard.layer_after(@layers, from.layer, [tap]))
+  } by {
+    keyboard.next_is_shown(@layers, from.layer, tap)
+  }
+
   layer = try @layers.get(from.layer)
   match (try layer.keys.get(tap)).action {
-    :types(text) => {
-      var place = from
-      for letter in text.chars { place = try @after_letter(place, letter) }
-      Place { ..place, layer: layer.after_typing, waiting: none }
-    }
+    :types(text) => @after_text(Place { ..from, layer: layer.after_typing }, text)
     :changes_next(_) => {
       waiting = try @accents.next_indexes.get(KeyId { layer: from.layer, tap })
       Place { ..from, layer: layer.after_typing, waiting }
@@ -147,11 +155,34 @@ fn Search.after_tap(self, from: Place, tap: Int) -> Place? {
   }
 }
 
+fn Search.after_text(self, from: Place, text: Str) -> Place? {
+  claim if is_valid(self, from) {
+    stands_for(self, result, with_letters(tablet_at(self, from), letters_of(text)))
+  }
+
+  var place = from
+  for letter in text.chars {
+    invariant if is_valid(self, from) {
+      is_valid(self, place)
+        and with_letters(tablet_at(self, place), letters_of(_rest))
+          == with_letters(tablet_at(self, from), letters_of(text))
+    }
+
+    place = try @after_letter(place, letter)
+  }
+
+  Place { ..place, waiting: none }
+}
+
 fn Search.after_letter(self, from: Place, letter: Char) -> Place? {
+  claim if is_valid(self, from) {
+    stands_for(self, result, with_letters(tablet_at(self, from), [letter]))
+  }
+
   if from.stand_in is not none { return none }  // Nothing could change it after this.
   wanted = try @word.get(from.typed)
   shown = if from.waiting is some(index) {
-    @accents.next[index].get(letter) else letter
+    (try @accents.next.get(index)).get(letter) else letter
   } else {
     letter
   }
@@ -171,7 +202,7 @@ fn Search.ends_at(self, place: Place) -> Bool {
 
 // Tries every tap from the frontier, and returns the places that are new.
 fn advance(search: Search, edit arrivals: Arrivals, frontier: [Place], depth: Int) -> List<Place> {
-  proved require keyboard.are_linked(search.layers), depth >= 0
+  proved require depth >= 0
   proved require can_be_retraced(search, arrivals)
   proved require is_searched_to(search, arrivals, frontier, depth)
   proved require every place in frontier { not search.ends_at(place) }
@@ -190,7 +221,11 @@ fn advance(search: Search, edit arrivals: Arrivals, frontier: [Place], depth: In
       invariant every i in 0..at { is_explored(search, arrivals, frontier[i], depth) }
       invariant every done in 0..tap { is_followed(search, arrivals, from, done, depth) }
 
-      if initial is some(letter) and letter != wanted { continue }
+      if initial is some(letter) and letter != wanted {
+        proof wrong_initial_spoils(search, from, tap, letter)
+        continue
+      }
+
       place = search.after_tap(from, tap) else continue
       if place == from or arrivals.has(place) { continue }
       arrivals[place] = Arrival { depth: depth + 1, from, tap }
@@ -213,6 +248,7 @@ fn retrace(search: Search, arrivals: Arrivals, end: Place) -> List<Int> {
     invariant spells(search.layers, tablet_at(search, place), taps[at..], search.word)
 
     arrival = arrivals[place]
+    proof one_tap_earlier(search, arrival.from, arrival.tap, place, taps[at + 1..])
     taps[at] = arrival.tap
     place = arrival.from
   }
