@@ -267,7 +267,6 @@ fn next_accents(layers: [Layer], ids: [KeyId]) -> (List<Pairs>, Map<KeyId, Size>
     }
 
     :changes_next(pairs) = layers[id.layer].keys[id.tap].action else continue
-    prove reachable_action(layers, id) is not none
     index = next.find(pairs) else next.size
     if index == next.size { next.push(pairs) }
     indexes[id] = index
@@ -293,7 +292,6 @@ fn last_pairs(layers: [Layer], ids: [KeyId]) -> Results {
       }
     }
 
-    prove reachable_action(layers, id) is not none
     if layers[id.layer].keys[id.tap].action is :changes_last(pairs) {
       add_pairs(edit one_tap, pairs)
     }
@@ -343,8 +341,6 @@ fn after_any_taps(layers: ProofOnly<List<Layer>>, one_tap: Results) -> Results {
     every b: Char {
       if turns_into(layers, a, b) { a == b or one_tap.has(a) }
     }
-  } by {
-    needs_a_pair(layers, one_tap, a, b)
   }
 
   results

@@ -119,11 +119,7 @@ fn accent_results(keyboard: Keyboard) -> Set<Text> {
   }
 
   var results = Set<Text>()
-  for index, layer in keyboard.layers {
-    invariant every text: Text {
-      results.has(text) == any i in 0..index { has_result(keyboard.layers[i], text) }
-    }
-
+  for layer in keyboard.layers {
     spec before = results
     for at, key in layer.keys {
       invariant every text: Text {

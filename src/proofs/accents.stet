@@ -72,17 +72,6 @@ proof fn stays_found(layers: [Layer], found: Set<Char>, letters: [Char], from: C
   if letters.size > 1 { stays_found(layers, found, letters[1..], letters[1], to) }
 }
 
-proof fn needs_a_pair(layers: [Layer], one_tap: Results, from: Char, to: Char) {
-  require are_last_pairs(layers, one_tap)
-  claim if turns_into(layers, from, to) { from == to or one_tap.has(from) }
-
-  prove every chain: Chain {
-    if is_chain(layers, chain.letters, from, to) and from != to { one_tap.has(from) }
-  } by {
-    prove has_pair(one_tap, from, chain.letters[1])
-  }
-}
-
 proof fn keys_have_ids(layers: [Layer]) {
   claim every layer in 0..layers.size {
     every tap, key in layers[layer].keys {

@@ -20,7 +20,6 @@ proof fn typed_letter_is_provided(layers: [Layer], text: Str) {
       is_provided(layers, letters_of(text), 0)
     }
   } by {
-    keyboard.leads_by(layers, main_layer, main_layer, Route { taps: [] })
     taps_provide(layers, fresh_tablet(), route.taps, letters_of(text))
   }
 }
@@ -39,7 +38,6 @@ proof fn taps_provide(layers: [Layer], from: Tablet, taps: [Int], word: [Char]) 
 
   each_tap_provides(layers, word)
   if taps.first() is some(tap) and tapped(layers, from, tap) is some(next) {
-    prove is_possible(layers, next)
     spelling.is_never_off_course(layers, next, taps[1..], word)
     taps_provide(layers, next, taps[1..], word)
   }
@@ -59,10 +57,8 @@ proof fn each_tap_provides(layers: [Layer], word: [Char]) {
     if layers[from.layer].keys[tap].action is :types(typed)
         and tapped(layers, from, tap) is some(after)
         and spelling.is_on_course(layers, after.text, word) {
+      // The key that's tapped is the one that provides these letters.
       (start, end) = (from.text.size, after.text.size)
-      prove has_key(layers[from.layer], typed)
-      prove accents.is_ending_of(layers, word[start..end], after.text[start..])
-      prove is_form_of(layers, word[start..end], letters_of(typed))
       prove is_provided_part(layers, word, start, end)
     }
   }

@@ -13,7 +13,7 @@ spec fn is_followed(layers: [Layer], reached: [Bool], waiting: [Size], from: Int
   }
 }
 
-pub proof fn leads_by(layers: [Layer], from: Int, to: Int, route: Route) {
+proof fn leads_by(layers: [Layer], from: Int, to: Int, route: Route) {
   require layer_after(layers, from, route.taps) == to
   claim leads_to(layers, from, to)
 }

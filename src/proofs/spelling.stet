@@ -92,6 +92,7 @@ spec fn extends(before: Arrivals, after: Arrivals, found: [Place], depth: Int) -
     and every place, _ in after { before.has(place) or found.has(place) }
 }
 
+// This is why the search may drop a tablet that's off course.
 pub proof fn is_never_off_course(layers: [Layer], from: Tablet, taps: [Int], word: [Char]) {
   require can_be_shown(layers, from.layer), spells(layers, from, taps, word)
   claim is_on_course(layers, from.text, word)
@@ -150,15 +151,6 @@ proof fn wrong_initial_spoils(search: Search, from: Place, tap: Int, letter: Cha
   require is_valid(search, from), search.word.get(from.typed) != letter
   require search.accents.fixed_initials[from.layer].get(tap) is some(initial) and initial == letter
   claim search.after_tap(from, tap) is none
-
-  if search.layers[from.layer].keys[tap].action is :types(text) {
-    prove letters_of(text).first() == letter and accents.is_fixed(search.layers, letter)
-  }
-
-  if tapped(search.layers, tablet_at(search, from), tap) is some(tablet) {
-    prove tablet.text.get(from.typed) == letter
-    prove not is_on_course(search.layers, tablet.text, search.word)
-  }
 }
 
 // Any taps that finish the word from a known place have to get as deep as the frontier.
@@ -178,12 +170,9 @@ proof fn passes_frontier(
 
   if arrivals[from].depth != depth
       and taps.first() is some(tap)
-      and 0 <= tap < search.layers[from.layer].keys.size
       and spells(search.layers, tablet_at(search, from), taps, search.word) {
     if tapped(search.layers, tablet_at(search, from), tap) is some(tablet) {
       keyboard.next_is_shown(search.layers, from.layer, tap)
-      prove can_be_shown(search.layers, tablet.layer)
-      prove spells(search.layers, tablet, taps[1..], search.word)
       is_never_off_course(search.layers, tablet, taps[1..], search.word)
     }
 
