@@ -16,7 +16,7 @@ None.
 10. The rules for accent keys never change the report for a drawing that has none.
 
 ## Other rules that a user would notice
-- Every word starts on the main layer, and may end on any. If sequences tie, the one with earlier keys wins.
+- Every word starts on the main layer, and may end on any. If sequences tie, the one with earlier keys wins, even if that taps the next letter's accent before the last letter has been changed.
 - A word's taps never include a command, since only the tablet knows what one does. So "qu" and then backspace doesn't type "q".
 - Words and keys are both put in Unicode's composed form (NFC), and then compared exactly. A letter and then a key that types a separate accent doesn't type the composed letter, since the tablet would hold other text than the word's.
 - Words are matched with their case and punctuation, so ’ isn't '. Spaces around a word and blank lines are dropped, and a repeated word is reported each time. A list has no comments.

@@ -31,3 +31,22 @@ awk 'BEGIN {
 "$PROGRAM" keys words --size 600x100 > out
 grep -qF '199999            [1][#][9][#][9][#][9][#][9][#][9]' out
 tail -n 1 out | grep -qxF '200,001 of 200,001 words can be typed.'
+
+# The same words, where every digit but 0 is made by accent keys.
+cat > keys <<'DRAWING'
+key [>] changes next "05"
+key [+] changes last "01 12 23 34 45 56 67 78 89 90"
+layer main
+[0][>][+]
+DRAWING
+"$PROGRAM" keys words --size 600x100 > out
+# [>] is an earlier key than [+], and waits through it, so it wins the tie.
+grep -qxF '  199               [0][>][+][0][>][+][+][+][+][0][+][+][+][+]' out
+tail -n 1 out | grep -qxF '200,001 of 200,001 words can be typed.'
+
+# The ring, with the same accent key on every layer.
+{ echo 'key [>] changes next "1x"'; sed 's/^\[next\]$/[next][>]/' ring; } > accented
+echo x99-49 > words
+"$PROGRAM" accented words --size 4000x200 > out
+expected=$(awk 'BEGIN { for (i = 0; i < 199; i++) printf "[next]"; print "[>][199-49]" }')
+grep -qF -- "x99-49            $expected" out
