@@ -41,8 +41,20 @@ It exits with 0 if every word can be typed, and with 1 if one can't. It exits wi
     key [up] opens main
 
 - **Keys** are drawn in brackets, a row to a line. A wider drawing makes a wider key, and spaces stagger a row or leave a gap. A key with one character types it, even `[ [ ]` or `[ ] ]`. A blank key does nothing.
-- **Layers** each have a picture, and the first is the main keyboard. Every picture has to have its keys in the same rows and columns. A layer stays until a key opens another. With `returns to LAYER`, it also gives way to that layer as soon as a key types something.
-- **`key` lines** give any label a meaning: `types "TEXT"`, `opens LAYER`, or `sends COMMAND` for the tablet to act on. Above the first layer, they apply to all layers. Under a `layer` line, they apply to that one, and win over the shared ones.
+- **Layers** each have a picture, and the first is the main keyboard. Every picture has to have its keys in the same rows and columns. A layer stays until a key opens another. With `returns to LAYER`, it also gives way to that layer as soon as a key types something, or an accent key is tapped.
+- **`key` lines** give any label a meaning: `types "TEXT"`, `opens LAYER`, or `sends COMMAND` for the tablet to act on. They also make accent keys, as below. Above the first layer, they apply to all layers. Under a `layer` line, they apply to that one, and win over the shared ones.
+
+### Accent keys
+
+    key [´] changes next "aá eé EÉ"
+    key [゛] changes last "はば ばぱ ぱは"
+
+The quotes hold one or more pairs, with spaces between them. A pair is a letter and its result, which have to be two different code points in composed form (NFC). No letter may begin two pairs, and no pair may hold a quote.
+
+- **`changes next`** types nothing, and waits for a key that types text. That text's first code point becomes its result, if it has one, and the wait ends either way. Another `changes next` key replaces the waiting accent. Layer keys, blank keys and `changes last` keys leave it waiting, so the example keyboard types É by `[áé][´][⇧][E]`.
+- **`changes last`** turns the last code point typed so far into its result, if it has one. It works on a changed letter too, so `[は][゛][゛]` types ぱ.
+
+A word starts with no accent waiting, and has to end with none. A letter isn't reported as missing if reachable accent keys could make it from a reachable key. So with ´ but no E, École lacks "É". The report's characters include every pair's result, and one that has no taps and no reachable key of its own "can't be made by itself".
 
 ### Hebrew and Arabic rows
 A row always runs left to right in the file's order, so its first key is the leftmost on the tablet. An editor may show a Hebrew or Arabic row reversed. **A picture that looks right there then gives a mirrored keyboard, with no warning.**
@@ -56,23 +68,34 @@ With `--json`, the same report is one JSON object. Keys and layers are numbered 
 |-|-|
 | `width`, `height` | The requested size. |
 | `regions` | Each key's `x`, `y`, `width` and `height`, from the top left. All layers share them. |
-| `layers` | Each layer's `name` and `keys`. A key has a `label`, the `next_layer` to show, and maybe what it `types` or `sends`. |
-| `characters` | Each `text` that's on a key, whether it's `reachable`, and its `taps` if it can be typed by itself. |
+| `layers` | Each layer's `name` and `keys`. A key has a `label`, the `next_layer` to show, and at most one of `types`, `changes_next`, `changes_last` and `sends`. |
+| `characters` | Each `text` that's on a key, and then each other result of an accent key. It has `taps` if it can be typed by itself. It's `reachable` if it has taps, or if one reachable key provides just that text, as it is or as reachable accent keys could change it. |
 | `lists` | Each list's `name` and `words`. Each has the `word`, its `line`, and either its `taps` or its `missing` characters. |
 | `untypable` | Each `text` that can't be typed, and the words that it's `needed_by`. |
 
+`changes_next` and `changes_last` are objects from a letter to its result, such as `{"a":"á","e":"é","E":"É"}`. A tablet starts on layer 0, with no text and no waiting accent. At each tap it does this, and then shows the key's `next_layer`:
+
+| If the key has | The tablet |
+|-|-|
+| `types` | Adds that text. If the waiting accent lists the text's first code point, its result goes in its place. No accent is waiting after that. |
+| `changes_next` | Keeps that object as the waiting accent, in place of any other. |
+| `changes_last` | Replaces the last code point of its text by the result, if the object lists it. A waiting accent still waits. |
+| `sends` | Acts on the command. No taps in a report use one. |
+
+It has to count in code points, and not in UTF-16 units or whole syllables, and it mustn't compose or normalize the text.
+
 ## What's proved, and what's tested
-The proofs hold for every input. "Typing" here starts on the main layer, and never uses a command such as backspace. It has to give the word's composed form (NFC), so "e" and then a separate accent key doesn't count as typing "é".
+The proofs hold for every input. "Typing" here starts on the main layer, may use accent keys in any way, ends with no accent waiting, and never uses a command such as backspace. It has to give the word's composed form (NFC), so "e" and then a key that `types` a combining accent doesn't count as typing "é".
 
 | | Proved | Only tested |
 |-|-|-|
 | Touch regions | They never overlap. Each has at least one pixel, and is inside the requested size. Every layer has one key for each region. A region is where the main picture's key is, stretched to that size and rounded down. A size is only refused if a key would get no pixels. | Reading the size, and the keys' rows and columns. Naming the key in a refusal. |
 | Layers | Every layer of an accepted keyboard has a way back to the main one. A keyboard is only rejected for that when a layer has none, and the layers that are picked out are just those that have none. | Reading what each key does. Turning those layers into the message's names and line. |
 | Words | Each line of a list that isn't blank is in the report, in order, trimmed and in NFC. Its taps type exactly that word on the drawing's keyboard, and no shorter sequence does. A word is only called impossible if no sequence types it. | Cutting a list into lines. That earlier keys win a tie. The totals and the exit code. |
-| Characters | The list has just the texts that are on keys. Each has its fewest taps, if any type it. Otherwise it's called unreachable exactly when no taps lead to a layer that has it. | Their order. |
-| What can't be typed | No taps type a listed character by itself, and no reachable key types just that. A word is said to lack exactly those of its code points that no reachable key provides there. The list has just those and the unreachable texts, each with just the words that lack it. | Their order, that a word names each only once, and their U+ numbers. |
+| Characters | The list has just the texts that are on keys, and the results of accent keys. Each has its fewest taps, if any type it. Otherwise it's called unreachable exactly when no reachable key provides just that text, with or without reachable accent keys. | Their order, and the words that explain one with no taps. |
+| What can't be typed | No taps type a listed character by itself, and no reachable key provides just that, with or without reachable accent keys. A word is said to lack exactly those of its code points that no reachable key provides there. The list has just those and the unreachable texts, each with just the words that lack it. | Their order, that a word names each only once, and their U+ numbers. |
 | Labels | The labels for a sequence of taps are those that the keys show when they're tapped. Keys with the same label on one layer do the same thing. | Putting the labels beside the right word. |
 
-The proofs start from the keyboard once it's been read, and from a list's lines. Apart from the labels, they stop at the report before it's written out, so reading files and writing text and JSON are only tested. They don't say that a run finishes: some indexes and sums are checked at run time, and would stop it with a panic.
+The proofs start from the keyboard once it's been read, and from a list's lines. Apart from the labels, they stop at the report before it's written out, so reading files and writing text and JSON are only tested. That includes whether a tablet that follows the JSON's keys gets the word. They don't say that a run finishes: some indexes and sums are checked at run time, and would stop it with a panic.
 
-The tests draw random keyboards of up to five layers, with staggered rows, commands and shared `key` lines. They play the JSON's taps on a pretend tablet, and follow the text's labels as a teacher would. Both reports, and any "no way back" rejection, are compared with a model that tries every tap (src/model.tests). Drawings and lists are also read with random line endings and byte order marks, and `key` and `layer` lines with every kind of space and with remarks after them. Rows are read with left-to-right marks at random places outside their keys.
+The tests draw random keyboards of up to five layers, with staggered rows, commands, both kinds of accent key and shared `key` lines. They play the JSON's taps on a pretend tablet, and follow the text's labels as a teacher would. Both reports, and any "no way back" rejection, are compared with a model that tries every tap (src/model.tests). Drawings and lists are also read with random line endings and byte order marks, and `key` and `layer` lines with every kind of space and with remarks after them. Rows are read with left-to-right marks at random places outside their keys.
