@@ -1,7 +1,7 @@
 # Notes
 
 ## Open questions about the spec
-None.
+- **What should `--min-width` do when a key has no room to grow?** Widened as the ticket says, a region can overlap another or leave the requested size, which SPEC.md and rules 1 and 2 forbid. Those rules win: just those runs are refused, with exit code 2, no report, and a message that names the option and the keys. So the option only helps a key that's drawn with gaps beside it. It could instead grow a key off-center, or only as far as there's room, but a report could then have a key that's narrower than was asked, or not where the ticket puts it.
 
 ## Rules that must always hold
 1. A touch never lands on two keys: touch regions don't overlap.
@@ -14,6 +14,9 @@ None.
 8. A word is said to lack exactly those of its code points that no reachable key provides there.
 9. Left-to-right marks outside a row's keys never change the answer.
 10. The rules for accent keys never change the report for a drawing that has none.
+11. With `--min-width`, a key's region still covers every pixel that it has without the option.
+12. A report has the same layers, characters and taps with `--min-width` as without it.
+13. Without `--min-width`, no region is widened.
 
 ## Other rules that a user would notice
 - Every word starts on the main layer, and may end on any. If sequences tie, the one with earlier keys wins, even if that taps the next letter's accent before the last letter has been changed.
@@ -32,7 +35,8 @@ None.
 - A pair's result with no taps reads "can't be made by itself", unless a reachable key types it directly. Any other entry with no taps reads "only after typing something else" if it's reachable, and "only on a layer that can't be reached" if it isn't.
 - No key is taller than its row, so a tall Enter is two keys. All layers share positions, and a picture that doesn't line up with the first is rejected.
 - A row runs left to right in the file's order, in any script. It may have left-to-right marks (U+200E) before, between and after its keys. They take no column, even in a rejection's position. A key with no closing ] is rejected for that, and not for a mark after its [.
-- The picture is stretched to fill the size, without any margin to the left of all its rows. Rows share the height evenly, edges are rounded down, and a gap belongs to no key.
+- The picture is stretched to fill the size, without any margin to the left of all its rows. Rows share the height evenly, edges are rounded down, and a gap belongs to no key, except where `--min-width` widens one into it.
+- Widened regions may touch each other and the keyboard's sides. A refusal for lack of room names only the first clash in the keys' order, by their numbers and their labels on the main layer. A size that's too small is refused before that.
 - Columns are counted as a terminal shows them: two for あ or an emoji, and none for a combining accent.
 - Blank lines and comments inside a picture aren't rows.
 - A drawing is rejected if it has a tab, another control character or a direction mark in a row, a `key` line or a `layer` line, apart from left-to-right marks outside a row's keys. Such a mark is also rejected before a comment's #, or on a line with nothing else.
