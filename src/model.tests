@@ -228,6 +228,31 @@ pub fn Sketch.boxes(self, width: Int, height: Int) -> List<[Int; 4]> {
   })
 }
 
+// Grows a box a pixel at a time, on its right and then on its left.
+pub fn widened(box: [Int; 4], min_width: Int) -> [Int; 4] {
+  var left = box[0], right = box[0] + box[2]
+  for step in 0..min_width - box[2] {
+    if step % 2 == 0 { right += 1 } else { left -= 1 }
+  }
+
+  [left, box[1], right - left, box[3]]
+}
+
+// No pixel is in two boxes, or past a side of the screen.
+pub fn have_own_pixels(boxes: [[Int; 4]], screen_width: Int) -> Bool {
+  var taken = Set<(Int, Int)>()
+  for [left, top, width, height] in boxes {
+    for x in left..left + width {
+      for y in top..top + height {
+        if x < 0 or x >= screen_width or taken.has((x, y)) { return false }
+        taken.add((x, y))
+      }
+    }
+  }
+
+  true
+}
+
 pub fn Sketch.effect(self, layer: Int, label: Str) -> Effect {
   if label == "" { return :nothing }
   @layers[layer].own.get(label) else @common.get(label) else :types(label)
@@ -468,4 +493,15 @@ test "the random keyboards' words often use each kind of accent, and sometimes b
   }
 
   expect next >= 200 and last >= 200 and both >= 50
+}
+
+test "the random keyboards' narrowest keys sometimes have room to grow, and often don't" {
+  usable = List.filled_by(25, seed => u64(seed)).flat_map(usable_sketches)
+  roomy = usable.count(sketch => {
+    boxes = sketch.boxes(61, 4)
+    narrowest = boxes.map(box => box[2]).min() else panic("a sketch has keys")
+    have_own_pixels(boxes.map(box => widened(box, narrowest + 2)), 61)
+  })
+
+  expect 20 <= roomy <= usable.size - 20
 }

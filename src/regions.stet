@@ -1,4 +1,4 @@
-// Scales a picture's keys into touch regions.
+// Scales a picture's keys into touch regions, and widens those that are too narrow.
 import ./picture { Picture, Slot }
 
 pub type Pixels = Int where it >= 1
@@ -139,4 +139,26 @@ proof fn edges_keep_order(a: Int, b: Int, cells: Int, pixels: Int) {
   claim if 0 <= a <= b and pixels >= 0 {
     exact_edge(a, cells, pixels) <= exact_edge(b, cells, pixels)
   }
+}
+
+// Widening would take the key at this index outside the size, or lay these two over each other.
+pub type NoRoom = outside(Size) | overlap(Size, Size)
+
+// Widens each region that's narrower than `min_width`. They have to be in the picture's order.
+pub fn widen(regions: [Region], size: ScreenSize, min_width: Pixels) -> List<Region> {
+  var wider = List<Region>()
+  for index, region in regions {
+    width = max(region.width, min_width)
+    x = region.x - (width - region.width) / 2
+    if x < 0 or x > size.width - width { fail NoRoom.outside(index) }
+    if wider.last() is some(previous)
+        and previous.y == region.y
+        and previous.x + previous.width > x {
+      fail NoRoom.overlap(index - 1, index)
+    }
+
+    wider.push(Region { ..region, x, width })
+  }
+
+  wider
 }

@@ -1,3 +1,6 @@
+import ./drawing
+import ./model
+
 fn boxes(lines: [Str], width: Pixels, height: Pixels) -> List<(Int, Int, Int, Int)> {
   scale(Picture.of(lines), ScreenSize { width, height }).map(r => (r.x, r.y, r.width, r.height))
 }
@@ -51,6 +54,62 @@ test "no pixel is in two regions, or off the screen" (
         expect 0 <= x < width and 0 <= y < height and not taken.has((x, y))
         taken.add((x, y))
       }
+    }
+  }
+}
+
+// Each key's x and width, once it's widened.
+fn spans(lines: [Str], width: Pixels, min_width: Pixels) -> List<(Int, Int)> {
+  size = ScreenSize { width, height: 60 }
+  widen(scale(Picture.of(lines), size), size, min_width).map(r => (r.x, r.width))
+}
+
+test "a narrow key grows on both sides, and an odd pixel goes on its right" {
+  row = "[  a  ]   [,]   [  b  ]"
+  expect spans([row], 230, 30) == [(0, 70), (100, 30), (160, 70)]
+  expect spans([row], 230, 44) == [(0, 70), (93, 44), (160, 70)]
+  expect spans([row], 230, 45) == [(0, 70), (93, 45), (160, 70)]
+}
+
+test "a widened key may touch its neighbor, but not overlap it" {
+  expect spans(["[    a   ] [,]  [    b   ]"], 260, 51) == [(0, 100), (100, 51), (160, 100)]
+  expect spans(["[    a   ] [,]  [    b   ]"], 260, 52) fails :overlap(0, 1)
+  expect spans(["[    a   ]  [,] [    b   ]"], 260, 50) == [(0, 100), (110, 50), (160, 100)]
+  expect spans(["[    a   ]  [,] [    b   ]"], 260, 51) fails :overlap(1, 2)
+}
+
+test "two narrow keys can't both have the same part of a gap" {
+  lines = ["[     a     ]", "   [b] [c]"]
+  expect spans(lines, 130, 40) == [(0, 130), (25, 40), (65, 40)]
+  expect spans(lines, 130, 41) fails :overlap(1, 2)
+}
+
+test "a widened key may reach a side of the keyboard, but not pass it" {
+  expect spans(["[a]  [  b  ]"], 120, 31) == [(0, 31), (50, 70)]
+  expect spans(["[a]  [  b  ]"], 120, 32) fails :outside(0)
+  expect spans(["[   a   ]", "     [b]"], 90, 50) == [(0, 90), (40, 50)]
+  expect spans(["[   a   ]", "     [b]"], 90, 51) fails :outside(1)
+}
+
+test "the largest minimum width doesn't overflow" {
+  most = Int.max_value()
+  expect spans(["[a]"], most, most) == [(0, most)]
+  expect spans(["      [a]", "[b]"], each(9, most), most) fails :outside(0)
+}
+
+test "keys are widened as the model's are, unless a pixel would be shared or outside" (seed: u64) {
+  size = ScreenSize { width: 61, height: 4 }
+  for sketch in model.usable_sketches(seed) {
+    scaled = scale(drawing.read(sketch.draw()).picture, size)
+    for min_width in 1..=size.width + 1 {
+      expected = sketch.boxes(size.width, size.height).map(box => model.widened(box, min_width))
+      wider = widen(scaled, size, min_width) catch _ {
+        expect not model.have_own_pixels(expected, size.width)
+        continue
+      }
+
+      expect model.have_own_pixels(expected, size.width)
+      expect wider.map(r => [r.x, r.y, r.width, r.height]) == expected
     }
   }
 }
