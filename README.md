@@ -22,7 +22,7 @@ Give it a drawing, any number of word lists, and the keyboard's size in pixels. 
 
 A missing character is one code point of the word's composed form (NFC), so the report names the key to add. Without a key for its vowel sign, फूल lacks just "ू". A composed letter such as "é" stays whole.
 
-It exits with 0 if every word can be typed, and with 1 if one can't. It exits with 2, and prints no report, if the drawing is rejected, a file can't be read as UTF-8, or the size is too small to give every key a pixel. It exits with 3 if the report couldn't be written.
+It exits with 0 if every word can be typed, and with 1 if one can't. It exits with 2, and prints no report, if the drawing is rejected, a file can't be read as UTF-8, the size is too small to give every key a pixel, or a key has no room for `--min-width`. It exits with 3 if the report couldn't be written.
 
 ## Drawing a keyboard
 
@@ -60,6 +60,20 @@ A word starts with no accent waiting, and has to end with none. A letter isn't r
 A row always runs left to right in the file's order, so its first key is the leftmost on the tablet. An editor may show a Hebrew or Arabic row reversed. **A picture that looks right there then gives a mirrored keyboard, with no warning.**
 
 To have the editor show the keys in their real order, put a left-to-right mark (U+200E) before each key and after the last. A row may have any number of those marks outside its keys. They take no column, and never change the answer. One inside a key's brackets, or in a `key` or `layer` line, is rejected, and so are all other direction marks.
+
+## Widening narrow keys
+`--min-width PIXELS` widens each touch region that's narrower than PIXELS, which is a whole number of at least 1. Half of the extra width goes on each side, and an odd pixel goes on the right.
+
+    layer main
+    [  a  ]   [,]   [  b  ]
+
+At `--size 230x60`, this comma has x 100 and width 30. With `--min-width 45`, both reports give it x 93 and width 45. Every kind of key is widened, even a blank one. The other regions, and the layers, characters and taps, stay as they are.
+
+**A key can only grow into the gaps beside it.** Regions may touch, but if two would overlap, or one would go outside the size, the command exits with 2 and prints no report:
+
+    keydraw: --min-width 71 is too wide for 230x60: key 2 [b] would go outside the keyboard
+
+Ask for a smaller width, or draw that key wider or with more space beside it. Keys are numbered from 0, as in the report.
 
 ## JSON
 With `--json`, the same report is one JSON object. Keys and layers are numbered from 0, and a tap is a key's number.

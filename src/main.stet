@@ -1,4 +1,4 @@
-// keydraw DRAWING [WORDS...] --size WIDTHxHEIGHT [--json]
+// keydraw DRAWING [WORDS...] --size WIDTHxHEIGHT [--min-width PIXELS] [--json]
 //
 // This module reads the files and prints the report. The others use no ports.
 import cli
@@ -6,7 +6,8 @@ import io
 import system
 import ./drawing
 import ./json_report
-import ./regions { ScreenSize }
+import ./picture { DrawnKey }
+import ./regions { MinWidth, NoRoom, ScreenSize, TooSmall }
 import ./report { Report }
 import ./text_report
 
@@ -16,11 +17,17 @@ data Options {
   drawing: cli.File,
   lists: List<cli.File>,  // files with a word or a phrase on each line
   size: ScreenSize,       // the keyboard's size in pixels, such as 1024x320
-  json: Bool,             // write JSON for a program to read
+  // widen each narrower key to this, on both sides. It's refused if
+  // keys would overlap or go outside the size
+  min_width: MinWidth = MinWidth { pixels: 1 },
+  json: Bool,  // write JSON for a program to read
 }
 
 Options is cli.Cli {
-  drawing as "DRAWING", lists as "WORDS", size as "-s --size WIDTHxHEIGHT"
+  drawing as "DRAWING",
+  lists as "WORDS",
+  size as "-s --size WIDTHxHEIGHT",
+  min_width as "--min-width PIXELS"
 }
 
 const exit_impossible_word: u8 = 1
@@ -46,13 +53,27 @@ fn make_report(options: Options) -> Report {
     }
   }
 
-  var report = Report.new(drawn, options.size) catch too_small {
-    label = drawn.picture.keys[too_small.key].label
-    fail BadInput { message: "{options.size} is too small: [{label}] would get no pixels" }
+  var report = Report.new(drawn, options.size, options.min_width.pixels) catch e {
+    keys = drawn.picture.keys
+    message = match e {
+      TooSmall { key } => "{options.size} is too small: [{keys[key].label}] would get no pixels"
+      NoRoom(clash) =>
+        "--min-width {options.min_width} is too wide for {options.size}: {describe(clash, keys)}"
+    }
+
+    fail BadInput { message }
   }
 
   for list in options.lists { report.add_list(list.text(), read_file(list.path())) }
   report
+}
+
+// Keys are numbered as in the report, since labels can be blank or repeated.
+fn describe(clash: NoRoom, keys: [DrawnKey]) -> Text {
+  match clash {
+    :outside(at) => "key {at} [{keys[at].label}] would go outside the keyboard"
+    :overlap(a, b) => "key {a} [{keys[a].label}] would overlap key {b} [{keys[b].label}]"
+  }
 }
 
 fn complain(exit_code: u8, message: Str) -> u8 {

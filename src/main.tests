@@ -579,6 +579,216 @@ test "a size has to be two whole numbers above zero" with scenarios {
   })
 }
 
+test "--min-width widens a narrow key in the text report" with scenarios {
+  drawn = """
+    layer main
+    [  a  ]   [,]   [  b  ]
+    """
+  expected = """
+    Touch regions in 230x60 pixels
+    key    x  y  width  height  main
+      0    0  0     70      60  [a]
+      1   93  0     45      60  [,]
+      2  160  0     70      60  [b]
+
+    Layer main
+
+    Characters
+      "a"  [a]
+      ","  [,]
+      "b"  [b]
+
+    Words in words.txt
+      a,b               [a][,][b]
+      ba                [b][a]
+
+    2 of 2 words can be typed.
+
+    """
+  with_tool(() => {
+    expect run_on(drawn, "a,b\nba\n", "--size 230x60 --min-width 45")
+      == CommandResult { stdout: expected }
+  })
+}
+
+test "--min-width widens a narrow key in the JSON" with scenarios {
+  drawn = """
+    layer main
+    [  a  ]   [,]   [  b  ]
+    """
+  expected = `{"width":230,"height":60,"regions":[{"x":0,"y":0,"width":70,"height":60},`
+    + `{"x":80,"y":0,"width":70,"height":60},`
+    + `{"x":160,"y":0,"width":70,"height":60}],"layers":[{"name":"main","keys":[`
+    + `{"label":"a","types":"a","next_layer":0},{"label":",","types":",","next_layer":0},`
+    + `{"label":"b","types":"b","next_layer":0}]}],"characters":[`
+    + `{"text":"a","reachable":true,"taps":[0]},{"text":",","reachable":true,"taps":[1]},`
+    + `{"text":"b","reachable":true,"taps":[2]}],"lists":[{"name":"words.txt","words":[`
+    + `{"word":"a,b","line":1,"taps":[0,1,2]}]}],"untypable":[]}`
+  with_tool(() => {
+    expect run_on(drawn, "a,b\n", "--size 230x60 --min-width 70 --json")
+      == CommandResult { stdout: "{expected}\n" }
+  })
+}
+
+test "keys that are just wide enough stay as they are" with scenarios {
+  drawn = """
+    layer main
+    [a][  b  ][c]
+    """
+  expected = `{"width":130,"height":50,"regions":[{"x":0,"y":0,"width":30,"height":50},`
+    + `{"x":30,"y":0,"width":70,"height":50},`
+    + `{"x":100,"y":0,"width":30,"height":50}],"layers":[{"name":"main","keys":[`
+    + `{"label":"a","types":"a","next_layer":0},{"label":"b","types":"b","next_layer":0},`
+    + `{"label":"c","types":"c","next_layer":0}]}],"characters":[`
+    + `{"text":"a","reachable":true,"taps":[0]},{"text":"b","reachable":true,"taps":[1]},`
+    + `{"text":"c","reachable":true,"taps":[2]}],"lists":[{"name":"words.txt","words":[`
+    + `{"word":"cab","line":1,"taps":[2,0,1]}]}],"untypable":[]}`
+  with_tool(() => {
+    expect run_on(drawn, "cab\n", "--size 130x50 --min-width 30 --json")
+      == CommandResult { stdout: "{expected}\n" }
+  })
+}
+
+test "every kind of key is widened, and the layers share the regions" with scenarios {
+  drawn = """
+    key [⇧] opens shift
+    key [del] sends backspace
+    key [´] changes next "eé EÉ"
+    layer main
+    [  e  ][  t  ][  l  ][ del ]
+      [⇧]   [´]   [ ]   [']
+    layer shift returns to main
+    [  E  ][  T  ][  L  ][ del ]
+      [⇧]   [´]   [!]   [-]
+    """
+  expected = """
+    Touch regions in 280x101 pixels
+    key    x   y  width  height  main   shift
+      0    0   0     70      50  [e]    [E]
+      1   70   0     70      50  [t]    [T]
+      2  140   0     70      50  [l]    [L]
+      3  210   0     70      50  [del]  [del]
+      4   13  50     44      51  [⇧]    [⇧]
+      5   73  50     44      51  [´]    [´]
+      6  133  50     44      51  []     [!]
+      7  193  50     44      51  [']    [-]
+
+    Layer main
+      [del] sends backspace
+      [⇧] opens shift
+      [´] changes next "eé EÉ"
+    Layer shift returns to main
+      [del] sends backspace
+      [⇧] opens shift
+      [´] changes next "eé EÉ"
+
+    Characters
+      "e"  [e]
+      "t"  [t]
+      "l"  [l]
+      "'"  [']
+      "E"  [⇧][E]
+      "T"  [⇧][T]
+      "L"  [⇧][L]
+      "!"  [⇧][!]
+      "-"  [⇧][-]
+      "é"  [´][e]
+      "É"  [´][⇧][E]
+
+    Words in words.txt
+      L'été             [⇧][L]['][´][e][t][´][e]
+      Été!              [´][⇧][E][t][´][e][⇧][!]
+      lit               can't be typed: no key for "i"
+
+    Characters that can't be typed
+      "i"  U+0069  needed by 1 word
+
+    2 of 3 words can be typed.
+
+    """
+  with_tool(() => {
+    expect run_on(drawn, "L'été\nÉté!\nlit\n", "--size 280x101 --min-width 44")
+      == CommandResult { exit_code: 1, stdout: expected }
+  })
+}
+
+test "rounding may leave only one of two like keys too narrow" with scenarios {
+  drawn = """
+    layer main
+    [   a   ][   b   ]
+      [c]     [d]
+    """
+  expected = `{"width":100,"height":40,"regions":[{"x":0,"y":0,"width":50,"height":20},`
+    + `{"x":50,"y":0,"width":50,"height":20},{"x":11,"y":20,"width":17,"height":20},`
+    + `{"x":55,"y":20,"width":17,"height":20}],"layers":[{"name":"main","keys":[`
+    + `{"label":"a","types":"a","next_layer":0},{"label":"b","types":"b","next_layer":0},`
+    + `{"label":"c","types":"c","next_layer":0},`
+    + `{"label":"d","types":"d","next_layer":0}]}],"characters":[`
+    + `{"text":"a","reachable":true,"taps":[0]},{"text":"b","reachable":true,"taps":[1]},`
+    + `{"text":"c","reachable":true,"taps":[2]},`
+    + `{"text":"d","reachable":true,"taps":[3]}],"lists":[{"name":"words.txt","words":[`
+    + `{"word":"cd","line":1,"taps":[2,3]}]}],"untypable":[]}`
+  with_tool(() => {
+    expect run_on(drawn, "cd\n", "--size 100x40 --min-width 17 --json")
+      == CommandResult { stdout: "{expected}\n" }
+  })
+}
+
+test "an accent key is widened under the keys of another row" with scenarios {
+  drawn = """
+    key [゛] changes last "かが きぎ"
+    layer main
+    [  か  ][  き  ]
+          [゛]
+    """
+  expected = `{"width":160,"height":90,"regions":[{"x":0,"y":0,"width":80,"height":45},`
+    + `{"x":80,"y":0,"width":80,"height":45},`
+    + `{"x":43,"y":45,"width":75,"height":45}],"layers":[{"name":"main","keys":[`
+    + `{"label":"か","types":"か","next_layer":0},`
+    + `{"label":"き","types":"き","next_layer":0},`
+    + `{"label":"゛","changes_last":{"か":"が","き":"ぎ"},`
+    + `"next_layer":0}]}],"characters":[{"text":"か","reachable":true,"taps":[0]},`
+    + `{"text":"き","reachable":true,"taps":[1]},`
+    + `{"text":"が","reachable":true,"taps":[0,2]},`
+    + `{"text":"ぎ","reachable":true,"taps":[1,2]}],"lists":[{"name":"words.txt","words":[`
+    + `{"word":"かぎ","line":1,"taps":[0,1,2]}]}],"untypable":[]}`
+  with_tool(() => {
+    expect run_on(drawn, "かぎ\n", "--size 160x90 --min-width 75 --json")
+      == CommandResult { stdout: "{expected}\n" }
+  })
+}
+
+const comma_drawing = "layer main\n[  a  ]   [,]   [  b  ]\n"
+
+test "a minimum width has to be a whole number above zero" with scenarios {
+  value =
+    each(" 0", " -5", " +45", " 4.5", " 4_5", " 0x2d", " 45px", " 9223372036854775808", "=", "")
+  with_tool(() => {
+    write_file("comma", comma_drawing)
+    run = run_command("comma --size 230x60 --min-width{value}")
+    expect run.exit_code == 2 and run.stdout == "" and run.stderr.lines()[0].contains("--min-width")
+  })
+}
+
+test "a size that's too small is refused before any key is widened" with scenarios {
+  min_width = each(1, 45)
+  with_tool(() => {
+    write_file("comma", comma_drawing)
+    expect run_command("comma --size 5x60 --min-width {min_width}")
+      == refusal("5x60 is too small: [,] would get no pixels")
+  })
+}
+
+test "a minimum width is refused if a key has no room for it" with scenarios {
+  format = each("", " --json")
+  with_tool(() => {
+    expect run_command("keys -s 120x40 --min-width 31{format}")
+      == refusal("--min-width 31 is too wide for 120x40: key 3 [^] would overlap key 4 [sp]")
+    expect run_on(comma_drawing, "", "-s 230x60 --min-width 71{format}")
+      == refusal("--min-width 71 is too wide for 230x60: key 2 [b] would go outside the keyboard")
+  })
+}
+
 test "lost output isn't taken for success" with scenarios {
   with_tool(() => {
     process = start_command("keys -s 120x40")

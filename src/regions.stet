@@ -18,6 +18,19 @@ pub ScreenSize is FromText {
   }
 }
 
+// No region is to be narrower than this. Each has a pixel anyway, so 1 widens none.
+pub data MinWidth { pixels: Pixels }
+
+pub MinWidth is Shown {
+  fn text(self) -> Text { "{@pixels}" }
+}
+
+pub MinWidth is FromText {
+  misfit = "must be a whole number of pixels, at least 1"
+
+  fn read(text: Str) -> MinWidth? { MinWidth { pixels: try parse_pixels(text) } }
+}
+
 fn parse_pixels(digits: Str) -> Pixels? { Pixels.of(try digits.parse_digits(10)) }
 
 // `x` and `y` are the top left pixel.

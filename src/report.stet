@@ -4,7 +4,7 @@ import ./accents { Accents }
 import ./characters { Characters, has_provider, has_reachable_key, is_accounted_for, is_missing }
 import ./drawing { Drawing }
 import ./keyboard { Keyboard }
-import ./regions { Region, ScreenSize }
+import ./regions { Pixels, Region, ScreenSize }
 import ./spelling { are_quickest, can_be_typed, letters_of }
 import ./text_file
 
@@ -50,7 +50,7 @@ spec fn is_right(keyboard: Keyboard, word: Word) -> Bool {
   }
 }
 
-pub fn Report.new(drawing: Drawing, size: ScreenSize) -> Report {
+pub fn Report.new(drawing: Drawing, size: ScreenSize, min_width: Pixels = 1) -> Report {
   claim succeeds == (regions.scale(drawing.picture, size) succeeds)
   claim if succeeds {
     result.size == size
@@ -62,7 +62,7 @@ pub fn Report.new(drawing: Drawing, size: ScreenSize) -> Report {
   accents = Accents.of(drawing.keyboard)
   Report {
     size,
-    regions: regions.scale(drawing.picture, size),
+    regions: regions.widen(regions.scale(drawing.picture, size), size, min_width),
     keyboard: drawing.keyboard,
     characters: Characters.of(drawing.keyboard, accents),
     accents,
