@@ -103,7 +103,8 @@ The proofs hold for every input. "Typing" here starts on the main layer, may use
 
 | | Proved | Only tested |
 |-|-|-|
-| Touch regions | They never overlap. Each has at least one pixel, and is inside the requested size. Every layer has one key for each region. A region is where the main picture's key is, stretched to that size and rounded down. A size is only refused if a key would get no pixels. | Reading the size, and the keys' rows and columns. Naming the key in a refusal. |
+| Touch regions | They never overlap. Each has at least one pixel, and is inside the requested size. Every layer has one key for each region. Without `--min-width`, a region is where the main picture's key is, stretched to that size and rounded down. A size is only refused if a key would get no pixels. | Reading the size, and the keys' rows and columns. Naming the key in a refusal. |
+| `--min-width` | Each narrower region gets just that width, with half of the extra on each side and an odd pixel on the right. Nothing else about the regions changes, so each still covers its old pixels. They still never overlap or leave the size. A valid width is only refused if widening would break one of those two rules. | Reading the width, and the words of a refusal. That the rest of the report is the same as without it. |
 | Layers | Every layer of an accepted keyboard has a way back to the main one. A keyboard is only rejected for that when a layer has none, and the layers that are picked out are just those that have none. | Reading what each key does. Turning those layers into the message's names and line. |
 | Words | Each line of a list that isn't blank is in the report, in order, trimmed and in NFC. Its taps type exactly that word on the drawing's keyboard, and no shorter sequence does. A word is only called impossible if no sequence types it. | Cutting a list into lines. That earlier keys win a tie. The totals and the exit code. |
 | Characters | The list has just the texts that are on keys, and the results of accent keys. Each has its fewest taps, if any type it. Otherwise it's called unreachable exactly when no reachable key provides just that text, with or without reachable accent keys. | Their order, and the words that explain one with no taps. |
@@ -112,4 +113,4 @@ The proofs hold for every input. "Typing" here starts on the main layer, may use
 
 The proofs start from the keyboard once it's been read, and from a list's lines. Apart from the labels, they stop at the report before it's written out, so reading files and writing text and JSON are only tested. That includes whether a tablet that follows the JSON's keys gets the word. They don't say that a run finishes: some indexes and sums are checked at run time, and would stop it with a panic.
 
-The tests draw random keyboards of up to five layers, with staggered rows, commands, both kinds of accent key and shared `key` lines. They play the JSON's taps on a pretend tablet, and follow the text's labels as a teacher would. Both reports, and any "no way back" rejection, are compared with a model that tries every tap (src/model.tests). Drawings and lists are also read with random line endings and byte order marks, and `key` and `layer` lines with every kind of space and with remarks after them. Rows are read with left-to-right marks at random places outside their keys.
+The tests draw random keyboards of up to five layers, with staggered rows, commands, both kinds of accent key and shared `key` lines. They play the JSON's taps on a pretend tablet, and follow the text's labels as a teacher would. Both reports, and any "no way back" rejection, are compared with a model that tries every tap (src/model.tests). Their regions are widened to every width, and checked pixel by pixel. Drawings and lists are also read with random line endings and byte order marks, and `key` and `layer` lines with every kind of space and with remarks after them. Rows are read with left-to-right marks at random places outside their keys.

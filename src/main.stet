@@ -45,6 +45,10 @@ fn make_report(options: Options) -> Report {
     result.size == options.size and result.lists.size == options.lists.size
   }
 
+  claim if succeeds {
+    every region in result.regions { region.width >= options.min_width.pixels }
+  }
+
   text = read_file(options.drawing.path())
   drawn = drawing.read(text) catch rejection {
     column = if rejection.column is some(number) { ":{number}" } else { "" }

@@ -48,6 +48,17 @@ pub spec fn are_apart(a: Region, b: Region) -> Bool {
   a.x + a.width <= b.x or b.x + b.width <= a.x or a.y + a.height <= b.y or b.y + b.height <= a.y
 }
 
+// Each region is to the left of the later ones in its row, and above all the other later ones.
+spec fn are_in_rows(regions: [Region]) -> Bool {
+  every j in 0..regions.size {
+    every i in 0..j { comes_before(regions[i], regions[j]) }
+  }
+}
+
+spec fn comes_before(a: Region, b: Region) -> Bool {
+  a.y + a.height <= b.y or (a.y == b.y and a.x + a.width <= b.x)
+}
+
 // A Region whose numbers have no limit.
 pub spec data Area { x: Int, y: Int, width: Int, height: Int }
 
@@ -79,6 +90,7 @@ spec fn fills(region: Region, area: Area) -> Bool {
 // without any margin that's to the left of all its rows.
 pub fn scale(picture: Picture, size: ScreenSize) -> List<Region> {
   claim if succeeds { are_as_drawn(result, picture, size) }
+  claim if succeeds { are_in_rows(result) }
   claim if succeeds {
     every region in result { fits(region, size) }
   }
@@ -118,7 +130,8 @@ pub fn scale(picture: Picture, size: ScreenSize) -> List<Region> {
 
     // Each earlier key ends to the left of this one, or above it.
     prove every i in 0..index {
-      regions[i].x + regions[i].width <= x or regions[i].y + regions[i].height <= y
+      (regions[i].y == y and regions[i].x + regions[i].width <= x)
+        or regions[i].y + regions[i].height <= y
     } by {
       edges_keep_order(
         picture.keys[i].slot.right - margin,
@@ -157,13 +170,69 @@ proof fn edges_keep_order(a: Int, b: Int, cells: Int, pixels: Int) {
 // Widening would take the key at this index outside the size, or lay these two over each other.
 pub type NoRoom = outside(Size) | overlap(Size, Size)
 
-// Widens each region that's narrower than `min_width`. They have to be in the picture's order.
+// Where a region is once it has `min_width`, with any odd pixel on its right.
+spec fn widened(region: Region, min_width: Int) -> Area {
+  extra = max(min_width - region.width, 0)
+  Area { x: region.x - extra / 2, y: region.y, width: region.width + extra, height: region.height }
+}
+
+pub spec fn are_widened(wider: [Region], regions: [Region], min_width: Int) -> Bool {
+  wider.size == regions.size
+    and every at, region in regions { fills(wider[at], widened(region, min_width)) }
+}
+
+pub spec fn covers(outer: Region, inner: Area) -> Bool {
+  outer.x <= inner.x
+    and inner.x + inner.width <= outer.x + outer.width
+    and outer.y <= inner.y
+    and inner.y + inner.height <= outer.y + outer.height
+}
+
+spec fn sticks_out(area: Area, size: ScreenSize) -> Bool {
+  area.x < 0 or area.x + area.width > size.width
+}
+
+spec fn share_a_pixel(a: Area, b: Area) -> Bool {
+  max(a.x, b.x) < min(a.x + a.width, b.x + b.width)
+    and max(a.y, b.y) < min(a.y + a.height, b.y + b.height)
+}
+
+pub spec fn would_happen(
+  clash: NoRoom,
+  regions: [Region],
+  size: ScreenSize,
+  min_width: Int,
+) -> Bool {
+  match clash {
+    :outside(at) => at < regions.size and sticks_out(widened(regions[at], min_width), size)
+    :overlap(a, b) => a < b < regions.size
+      and share_a_pixel(widened(regions[a], min_width), widened(regions[b], min_width))
+  }
+}
+
+// Widens each region that's narrower than `min_width`.
 pub fn widen(regions: [Region], size: ScreenSize, min_width: Pixels) -> List<Region> {
+  proved require are_in_rows(regions)
+  proved require every region in regions { fits(region, size) }
+  claim if succeeds {
+    are_widened(result, regions, min_width) and are_in_rows(result)
+  }
+
+  claim if succeeds {
+    every region in result { fits(region, size) }
+  }
+
+  claim if fails NoRoom(clash) { would_happen(clash, regions, size, min_width) }
+
   var wider = List<Region>()
   for index, region in regions {
+    invariant are_widened(wider, regions[..index], min_width) and are_in_rows(wider)
+
     width = max(region.width, min_width)
     x = region.x - (width - region.width) / 2
     if x < 0 or x > size.width - width { fail NoRoom.outside(index) }
+
+    // The earlier regions are still in order, so one that clears the last clears them all.
     if wider.last() is some(previous)
         and previous.y == region.y
         and previous.x + previous.width > x {

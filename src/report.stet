@@ -4,7 +4,7 @@ import ./accents { Accents }
 import ./characters { Characters, has_provider, has_reachable_key, is_accounted_for, is_missing }
 import ./drawing { Drawing }
 import ./keyboard { Keyboard }
-import ./regions { Pixels, Region, ScreenSize }
+import ./regions { NoRoom, Pixels, Region, ScreenSize, TooSmall }
 import ./spelling { are_quickest, can_be_typed, letters_of }
 import ./text_file
 
@@ -51,12 +51,31 @@ spec fn is_right(keyboard: Keyboard, word: Word) -> Bool {
 }
 
 pub fn Report.new(drawing: Drawing, size: ScreenSize, min_width: Pixels = 1) -> Report {
-  claim succeeds == (regions.scale(drawing.picture, size) succeeds)
+  claim (fails TooSmall { .. }) == (regions.scale(drawing.picture, size) fails)
   claim if succeeds {
     result.size == size
       and result.keyboard == drawing.keyboard
       and result.lists.is_empty()
-      and regions.are_as_drawn(result.regions, drawing.picture, size)
+      and regions.are_widened(result.regions, regions.scale(drawing.picture, size), min_width)
+  }
+
+  // A minimum width is only refused if keys would overlap, or one would go outside the size.
+  claim if fails NoRoom(clash) {
+    regions.would_happen(clash, regions.scale(drawing.picture, size), size, min_width)
+  }
+
+  // No key is left too narrow, or loses a pixel that it was drawn with.
+  claim if succeeds {
+    every at, key in drawing.picture.keys {
+      result.regions[at].width >= min_width
+        and regions.covers(result.regions[at], regions.stretched(drawing.picture, size, key.slot))
+    }
+  }
+
+  // Without a minimum width, nothing more is refused, and every key is just where it was drawn.
+  claim if min_width == 1 { succeeds == (regions.scale(drawing.picture, size) succeeds) }
+  claim if min_width == 1 and succeeds {
+    regions.are_as_drawn(result.regions, drawing.picture, size)
   }
 
   accents = Accents.of(drawing.keyboard)
