@@ -1,12 +1,12 @@
 // Compares the JSON for random keyboards with a model that tries every tap.
 import ./drawing
 import ./model { Screen, Sketch, missing_letters, short_words, usable_sketches }
-import ./regions { ScreenSize }
+import ./regions { Pixels, ScreenSize }
 
 const screen_size = ScreenSize { width: 101, height: 34 }
 
-fn document_for(sketch: Sketch) -> Document {
-  var report = Report.new(drawing.read(sketch.draw()), screen_size)
+fn document_for(sketch: Sketch, min_width: Pixels = 1) -> Document {
+  var report = Report.new(drawing.read(sketch.draw()), screen_size, min_width)
   report.add_list("words", short_words().join("\n"))
   json.decode<Document>(write(report))
 }
@@ -75,6 +75,20 @@ test "each key is where it was drawn, and does what the drawing says" (seed: u64
       name: "l{layer}",
       keys: sketch.layers[layer].labels.map(label => expected_key(sketch, layer, label)),
     })
+  }
+}
+
+test "a minimum width changes the regions, and nothing else" (seed: u64) {
+  for sketch in usable_sketches(seed) {
+    boxes = sketch.boxes(screen_size.width, screen_size.height)
+    narrowest = boxes.map(box => box[2]).min() else panic("a sketch has keys")
+    min_width = narrowest + 3
+    expected = boxes.map(box => model.widened(box, min_width))
+    if not model.have_own_pixels(expected, screen_size.width) { continue }
+
+    (plain, wider) = (document_for(sketch), document_for(sketch, min_width))
+    expect wider.regions.map(r => [r.x, r.y, r.width, r.height]) == expected
+    expect Document { ..wider, regions: plain.regions } == plain
   }
 }
 

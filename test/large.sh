@@ -50,3 +50,16 @@ echo x99-49 > words
 "$PROGRAM" accented words --size 4000x200 > out
 expected=$(awk 'BEGIN { for (i = 0; i < 199; i++) printf "[next]"; print "[>][199-49]" }')
 grep -qF -- "x99-49            $expected" out
+
+# 100,000 blank keys in one row, which are widened until they touch, and then by a pixel more.
+awk 'BEGIN {
+  printf "layer main\n[  a  ] "
+  for (i = 0; i < 100000; i++) printf "[ ] "
+  print "[  b  ]"
+}' > gaps
+"$PROGRAM" gaps --size 4000150x10 --min-width 40 > out
+grep -qxF '100000  4000035  0     40      10  []' out
+code=0
+"$PROGRAM" gaps --size 4000150x10 --min-width 41 > out 2> err || code=$?
+[ "$code" = 2 ]
+grep -qF 'key 1 [] would overlap key 2 []' err
