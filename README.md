@@ -99,18 +99,27 @@ With `--json`, the same report is one JSON object. Keys and layers are numbered 
 It has to count in code points, and not in UTF-16 units or whole syllables, and it mustn't compose or normalize the text.
 
 ## What's proved, and what's tested
-The proofs hold for every input. "Typing" here starts on the main layer, may use accent keys in any way, ends with no accent waiting, and never uses a command such as backspace. It has to give the word's composed form (NFC), so "e" and then a key that `types` a combining accent doesn't count as typing "é".
+The proofs hold for every keyboard and word, **as the program has read them**. A misread drawing would still give a wrong report. These jobs are only tested:
+- Reading the options and the files, and cutting a file into lines.
+- Reading a drawing: where each key is and what it does, including an accent key's pairs.
+- Writing the text, the JSON, the messages and the exit code. So it's only tested that a tablet that follows the JSON's keys gets the word.
+
+The proofs don't say that a run finishes: some indexes and sums are checked at run time, and would stop it with a panic.
+
+In the table:
+- *Typing* starts on the main layer, may use accent keys in any way, ends with no accent waiting, and never uses a command such as backspace. It has to give the word's composed form (NFC), so "e" and then a key that `types` a combining accent doesn't type "é".
+- A key *provides* its whole text, and whatever reachable accent keys could make of it, even if the layers don't let them be tapped in that order. A "qu" key provides a word's "q" only where "u" follows it.
 
 | | Proved | Only tested |
 |-|-|-|
-| Touch regions | They never overlap. Each has at least one pixel, and is inside the requested size. Every layer has one key for each region. Without `--min-width`, a region is where the main picture's key is, stretched to that size and rounded down. A size is only refused if a key would get no pixels. | Reading the size, and the keys' rows and columns. Naming the key in a refusal. |
-| `--min-width` | Each narrower region gets just that width, with half of the extra on each side and an odd pixel on the right. Nothing else about the regions changes, so each still covers its old pixels. They still never overlap or leave the size. A valid width is only refused if widening would break one of those two rules. | Reading the width, and the words of a refusal. That the rest of the report is the same as without it. |
-| Layers | Every layer of an accepted keyboard has a way back to the main one. A keyboard is only rejected for that when a layer has none, and the layers that are picked out are just those that have none. | Reading what each key does. Turning those layers into the message's names and line. |
-| Words | Each line of a list that isn't blank is in the report, in order, trimmed and in NFC. Its taps type exactly that word on the drawing's keyboard, and no shorter sequence does. A word is only called impossible if no sequence types it. | Cutting a list into lines. That earlier keys win a tie. The totals and the exit code. |
-| Characters | The list has just the texts that are on keys, and the results of accent keys. Each has its fewest taps, if any type it. Otherwise it's called unreachable exactly when no reachable key provides just that text, with or without reachable accent keys. | Their order, and the words that explain one with no taps. |
-| What can't be typed | No taps type a listed character by itself, and no reachable key provides just that, with or without reachable accent keys. A word is said to lack exactly those of its code points that no reachable key provides there. The list has just those and the unreachable texts, each with just the words that lack it. | Their order, that a word names each only once, and their U+ numbers. |
+| Touch regions | They never overlap. Each has at least one pixel, and is inside the requested size. Every layer has one key for each region. Without `--min-width`, a region is where the main picture's key is, stretched to that size and rounded down. A size is only called too small if a key would get no pixels. | Naming the key in a refusal. |
+| `--min-width` | Each narrower region gets just that width, with half of the extra on each side and an odd pixel on the right. Nothing else about the regions changes, so each still covers its old pixels. A valid width is only refused if regions would overlap or leave the size. | That the rest of the report is the same as without it. |
+| Layers | Every layer of an accepted keyboard has a way back to the main one, though it may mean typing something. A keyboard is only rejected for that when a layer has none, and just those layers are picked out. | Naming them in the message. |
+| Words | Each line of a list that isn't blank is in the report, in order, trimmed and in NFC. Its taps type exactly that word, and no shorter sequence does. A word is only called impossible if no sequence types it. | That earlier keys win a tie. The totals. |
+| Characters | The list has just the texts that are on keys, and the results of accent keys. Each has its fewest taps, if any type it. One with no taps is called reachable exactly when a reachable key provides it. | Their order, and the words that explain one with no taps. |
+| What can't be typed | An impossible word is said to lack exactly those of its code points that no reachable key provides there. The list has just those and the unreachable characters, each with the words that lack it. Nothing on it can be typed by itself. | Their order, that a word names each only once, and their U+ numbers. |
 | Labels | The labels for a sequence of taps are those that the keys show when they're tapped. Keys with the same label on one layer do the same thing. | Putting the labels beside the right word. |
 
-The proofs start from the keyboard once it's been read, and from a list's lines. Apart from the labels, they stop at the report before it's written out, so reading files and writing text and JSON are only tested. That includes whether a tablet that follows the JSON's keys gets the word. They don't say that a run finishes: some indexes and sums are checked at run time, and would stop it with a panic.
+**A character that isn't listed as untypable may still be impossible to type.** If ´ and e can both be reached, é is called reachable, even when the layers always put another letter between them. A word that needs it is still reported as impossible.
 
 The tests draw random keyboards of up to five layers, with staggered rows, commands, both kinds of accent key and shared `key` lines. They play the JSON's taps on a pretend tablet, and follow the text's labels as a teacher would. Both reports, and any "no way back" rejection, are compared with a model that tries every tap (src/model.tests). Their regions are widened to every width, and checked pixel by pixel. Drawings and lists are also read with random line endings and byte order marks, and `key` and `layer` lines with every kind of space and with remarks after them. Rows are read with left-to-right marks at random places outside their keys.
