@@ -1,5 +1,25 @@
 # Reviews
 
+## 2027-01-08, at 8e8fc4d
+No new bug. This review looked where the one at 8193c6a didn't. That one's bug is still there, and it can also change a pair's letter: `changes last` from á to a dot below (U+00E1 U+0323) comes out as ạ to an acute (U+1EA1 U+0301).
+
+### More gaps that could hurt a user, for the owner to decide
+None is counted as a bug, since README.md or NOTES.md allows it, or the input is far-fetched. I ran them all.
+- **A `key` line just under the main picture isn't shared, and nothing says so.** With `key [⇧] opens shift` between the main picture and `layer shift returns to main`, the shift layer's [⇧] types "⇧". Every word is typed, nothing is untypable, and the exit code is 0.
+- **A zero-width space still lets a remark be typed.** With U+200B after `".com"`, the line `key [c] types ".com" # was ".org"` is accepted, and the key types the remark too. At the end of `sends enter`, it joins the command. U+2060 and U+FEFF do the same. Rule 7 says "whatever kind of space", but NOTES.md counts only those that are trimmed from a word.
+- **A letter that NFC splits in two can't be in a pair, and passes for a whole pair.** Hindi ज to ज़ (U+091C U+095B) is rejected as not "two code points". U+095B by itself is accepted, as a pair that turns ज into a bare dot (U+093C).
+- **A vowel sign that's drawn on a dotted circle types the circle too.** `[ ◌ू ]` counts as one character, so it needs no `key` line. It's only noticed if a word needs the sign.
+- **"Only after typing something else" can be said of a letter that can never be typed.** If the only e is on a layer that's shown just after an accent key with the pair eé, it always comes out as é. It's still `reachable`, and isn't listed as untypable. The words "e" and "ae" are rightly called impossible.
+- **An invisible mark makes a word impossible.** An Arabic word with a right-to-left mark (U+200F) at either end has `no key for "�"`. A soft hyphen or U+200B shows as empty quotes. Only the closing list's U+ number explains it.
+- **Very long chains of `changes last` pairs take gigabytes.** With one key for 가, and three that step its first consonant, vowel and last consonant through all 11,172 Korean syllables, two words took 44 s and 5.6 GB. With a key for each first consonant, they took 2 s and 280 MB.
+
+### What else I tried, and found right
+- 38,000 drawings with a few characters or lines added, dropped or moved, against a separate reader. It agreed on which to reject, and there was no panic. In the 3,800 that were accepted, so did the layers, the characters' order and wording, the missing and untypable lists, the text's labels and the exit code.
+- Each of Unicode 14's 144,666 printable characters as a key. Each types its NFC form. Its columns match the C library's `wcwidth`, except for 146 rare signs such as ☰ and U+0600. The NFC of 440,000 words matched Python's.
+- 20,000 lists at once, names with a newline or bytes that aren't UTF-8, a loop of links, and repeated or misspelled options. A repeated option's last value wins, even after a malformed one.
+- Output that's closed, read-only or a slow non-blocking pipe, and signals during the search and the writing. No cut report had exit code 0.
+- A keyboard for 15 scripts, with 46 layers and 15 accent keys: 10,000 words (5 s) and 2,000 sentences (15 s).
+
 ## 2027-01-08, at 8193c6a
 One bug, in reading accent keys. None in `--min-width`.
 
