@@ -504,6 +504,47 @@ test "a drawing with a bad pair is refused at that line" with scenarios {
   })
 }
 
+test "a pair of combining marks keeps its written order" with scenarios {
+  drawn = "key [N] changes last \"\u{64e}\u{64b} \u{64b}\u{64e} á\u{323}\"\n"
+    + "key [Q] changes next \"\u{5b8}\u{5b7} ee\u{301}\"\nlayer main\n"
+    + "[ \u{628} ][  \u{64e} ][ N ][ Q ][  \u{5b8} ][ e ]\n"
+  expected = `{"width":600,"height":100,"regions":[{"x":0,"y":0,"width":100,"height":100},`
+    + `{"x":100,"y":0,"width":100,"height":100},{"x":200,"y":0,"width":100,"height":100},`
+    + `{"x":300,"y":0,"width":100,"height":100},{"x":400,"y":0,"width":100,"height":100},`
+    + `{"x":500,"y":0,"width":100,"height":100}],`
+    + "\"layers\":[\{\"name\":\"main\",\"keys\":[\{\"label\":\"\u{628}\",\"types\":\"\u{628}\",\"next_layer\":0},"
+    + "\{\"label\":\"\u{64e}\",\"types\":\"\u{64e}\",\"next_layer\":0},"
+    + "\{\"label\":\"N\",\"changes_last\":\{\"\u{64e}\":\"\u{64b}\",\"\u{64b}\":\"\u{64e}\",\"á\":\"\u{323}\"},"
+    + `"next_layer":0},`
+    + "\{\"label\":\"Q\",\"changes_next\":\{\"\u{5b8}\":\"\u{5b7}\",\"e\":\"é\"},"
+    + "\"next_layer\":0},\{\"label\":\"\u{5b8}\",\"types\":\"\u{5b8}\",\"next_layer\":0},"
+    + `{"label":"e","types":"e","next_layer":0}]}],`
+    + "\"characters\":[\{\"text\":\"\u{628}\",\"reachable\":true,\"taps\":[0]},"
+    + "\{\"text\":\"\u{64e}\",\"reachable\":true,\"taps\":[1]},"
+    + "\{\"text\":\"\u{5b8}\",\"reachable\":true,\"taps\":[4]},"
+    + `{"text":"e","reachable":true,"taps":[5]},`
+    + "\{\"text\":\"\u{64b}\",\"reachable\":true,\"taps\":[1,2]},"
+    + "\{\"text\":\"\u{323}\",\"reachable\":false},"
+    + "\{\"text\":\"\u{5b7}\",\"reachable\":true,\"taps\":[3,4]},"
+    + `{"text":"é","reachable":true,"taps":[3,5]}],`
+    + "\"lists\":[\{\"name\":\"words.txt\",\"words\":[\{\"word\":\"\u{628}\u{64b}\",\"line\":1,\"taps\":[0,1,2]},"
+    + "\{\"word\":\"\u{628}\u{64e}\",\"line\":2,\"taps\":[0,1]},"
+    + `{"word":"é","line":3,"taps":[3,5]}]}],`
+    + "\"untypable\":[\{\"text\":\"\u{323}\",\"needed_by\":[]}]}"
+  with_tool(() => {
+    expect run_on(drawn, "\u{628}\u{64b}\n\u{628}\u{64e}\né\n", "--size 600x100 --json")
+      == CommandResult { stdout: "{expected}\n" }
+  })
+}
+
+test "a letter that NFC splits doesn't pass for a pair" with scenarios {
+  drawn = "key [N] changes last \"\u{95b}\"\nlayer main\n[ ज ][ N ][ a ]\n"
+  with_tool(() => {
+    expect run_on(drawn, "a\n", "--size 300x100")
+      == refusal("keys.txt:1: \"ज\u{93c}\" isn't two code points, a letter and its result")
+  })
+}
+
 const school_drawing: [u8] = embed "../examples/school.txt"
 const class_list: [u8] = embed "../examples/class-4.txt"
 
