@@ -241,6 +241,60 @@ test "an accent key is rejected at its line if its text isn't just pairs" {
     == "3: {message}"
 }
 
+fn with_pair(pair: Str, kind: Str = "last") -> Text {
+  "key [k] changes {kind} \"{pair}\"/layer main/[k]"
+}
+
+fn is_refused_as_pair(text: Str) -> Bool {
+  rejection(with_pair(text))
+    == "1: \"{unicode.nfc(text)}\" isn't two code points, a letter and its result"
+}
+
+fn code_points_where(is_wanted: fn(Char) -> Bool) -> List<Char> {
+  var found = List<Char>()
+  for code in 0..=0x10ffff {
+    if Char.of(u32(code)) is some(c) and is_wanted(c) { found.push(c) }
+  }
+
+  found
+}
+
+test "a pair turns its first letter into its second, however each is spelled" {
+  // Letters of one to four parts, and marks that NFC would reorder or join to them.
+  letters = "aeáệᾂज가각\u{1100}\u{1161}\u{11a8}\u{301}\u{302}\u{323}\u{345}"
+    + "\u{5b7}\u{5b8}\u{64b}\u{64e}\u{651}\u{93c}\u{94d}\u{9c7}\u{9be}"
+  for letter in letters.chars {
+    for changed in letters.replace("{letter}", "").chars {
+      pairs = Map.of_pairs([(letter, changed)])
+      for first in ["{letter}", unicode.nfd("{letter}")] {
+        for pair in ["{first}{changed}", first + unicode.nfd("{changed}")] {
+          if unicode.nfc(pair).char_count() == 1 {
+            expect is_refused_as_pair(pair)
+          } else {
+            expect actions(with_pair(pair, "next")) == [[:changes_next(pairs)]]
+            expect actions(with_pair(pair, "last")) == [[:changes_last(pairs)]]
+          }
+        }
+      }
+    }
+  }
+}
+
+test "any letter with parts can be half of a pair, unless NFC splits it, and none is a whole one" {
+  for written in code_points_where(c => unicode.nfd("{c}") != "{c}" and not c.is_space()) {
+    expect is_refused_as_pair("{written}")
+    [letter] = unicode.nfc("{written}").char_list() else {
+      expect is_refused_as_pair("{written}x") and is_refused_as_pair("x{written}")
+      continue
+    }
+
+    parts = unicode.nfd("{written}")
+    expected: Action = :changes_last(Map.of_pairs([(letter, 'x'), ('x', letter)]))
+    expect actions(with_pair("{written}x x{written}")) == [[expected]]
+    expect actions(with_pair("{parts}x x{parts}")) == [[expected]]
+  }
+}
+
 test "a remark after a key's text isn't typed, even if it ends in a quote" {
   remark = each(`  # was ".org"`, `#".org"`, ` or ".org"`)
   expect rejection(`key [.com] types ".com"` + remark + "/layer main/[.com]")
