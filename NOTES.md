@@ -17,6 +17,7 @@
 11. With `--min-width`, a key's region still covers every pixel that it has without the option.
 12. A report has the same layers, characters and taps with `--min-width` as without it.
 13. Without `--min-width`, no region is widened.
+14. An accepted accent pair turns the letter that I wrote first into the one that I wrote second.
 
 ## Other rules that a user would notice
 - Every word starts on the main layer, and may end on any. If sequences tie, the one with earlier keys wins, even if that taps the next letter's accent before the last letter has been changed.

@@ -49,7 +49,9 @@ It exits with 0 if every word can be typed, and with 1 if one can't. It exits wi
     key [´] changes next "aá eé EÉ"
     key [゛] changes last "はば ばぱ ぱは"
 
-The quotes hold one or more pairs, with spaces between them. A pair is a letter and its result, which have to be two different code points in composed form (NFC). No letter may begin two pairs, and no pair may hold a quote.
+The quotes hold one or more pairs, with spaces between them. A pair is a letter and then its result, which have to differ. No letter may begin two pairs, and no pair may hold a quote.
+
+Each half of a pair has to be one code point when it's composed (NFC) by itself, so "e", "e", U+0301 is e to é. If several cuts give that, the earliest counts. A pair is rejected if none does, or if the whole of it composes to one code point. **A letter that NFC splits can't be in a pair,** such as Hindi ज़ (U+095B). Give it, or its dot, a key that types it.
 
 - **`changes next`** types nothing, and waits for a key that types text. That text's first code point becomes its result, if it has one, and the wait ends either way. Another `changes next` key replaces the waiting accent. Layer keys, blank keys and `changes last` keys leave it waiting, so the example keyboard types É by `[áé][´][⇧][E]`.
 - **`changes last`** turns the last code point typed so far into its result, if it has one. It works on a changed letter too, so `[は][゛][゛]` types ぱ.

@@ -4,6 +4,9 @@ import ./keyboard { Action, Key, Keyboard, Layer, Pairs }
 import ./picture { DrawnKey, Picture }
 import ./text_file
 
+// The most code points that NFC composes into one, as for ᾂ.
+const max_letter_parts = 4
+
 // `picture` is the main layer's. It says where the keys of every layer are.
 pub type Drawing { pub readonly picture: Picture, pub readonly keyboard: Keyboard }
   claim every layer in @keyboard.layers { layer.keys.size == @picture.keys.size }
@@ -132,15 +135,15 @@ fn parse_definition(text: Str, line: Int) -> (Text, Meaning)? {
   label = picture.label_of(inside)
   if label.is_empty() { return none }
 
-  phrase = unicode.nfc(unicode.trim(rest))
+  phrase = unicode.trim(rest)
   match unicode.words(phrase) {
-    ["types", ..] => (label, :types(try quoted_after(phrase, "types")))
+    ["types", ..] => (label, :types(unicode.nfc(try quoted_after(phrase, "types"))))
     ["changes", "next", ..] =>
       (label, :changes_next(parse_pairs(try quoted_after(phrase, "next"), line)))
     ["changes", "last", ..] =>
       (label, :changes_last(parse_pairs(try quoted_after(phrase, "last"), line)))
-    ["opens", layer] => (label, :opens(layer))
-    ["sends", command] => (label, :sends(command))
+    ["opens", layer] => (label, :opens(unicode.nfc(layer)))
+    ["sends", command] => (label, :sends(unicode.nfc(command)))
     else => none
   }
 }
@@ -165,13 +168,13 @@ fn parse_pairs(text: Str, line: Int) -> Pairs {
 
   var pairs = Pairs()
   for pair in unicode.words(text) {
-    [letter, changed] = pair.char_list() else fail Rejection {
+    (letter, changed) = cut_pair(pair) else fail Rejection {
       line,
-      message: "\"{pair}\" isn't two code points, a letter and its result",
+      message: "\"{unicode.nfc(pair)}\" isn't two code points, a letter and its result",
     }
 
     if letter == changed {
-      fail Rejection { line, message: "\"{pair}\" changes nothing" }
+      fail Rejection { line, message: "\"{letter}{changed}\" changes nothing" }
     }
 
     if pairs.has(letter) {
@@ -186,6 +189,24 @@ fn parse_pairs(text: Str, line: Int) -> Pairs {
   }
 
   pairs
+}
+
+// Each half is composed by itself, since composing them together could reorder their marks.
+fn cut_pair(pair: Str) -> (Char, Char)? {
+  if composed_letter(pair) is not none { return none }
+  for parts in 1..=max_letter_parts {
+    first = pair.first_chars(parts)
+    letter = composed_letter(first) else continue
+    changed = composed_letter(pair[first.size..]) else continue
+    return (letter, changed)
+  }
+
+  none
+}
+
+fn composed_letter(text: Str) -> Char? {
+  [letter] = unicode.nfc(text).char_list() else return none
+  letter
 }
 
 fn Section.rejection_at(self, key: DrawnKey, take message: Text) -> Rejection {

@@ -173,6 +173,12 @@ test "a key line gives a label its meaning" {
   expect actions("key [e\u{301}] types \"e\u{301}s\"/layer main/[é]") == [[:types("és")]]
 }
 
+test "the names of layers and commands are composed" {
+  expect actions(
+    "key [a] opens e\u{301}/key [b] sends e\u{301}/layer {each("é", "e\u{301}")}/[a][b]"
+  ) == [[:opens(0), :sends("é")]]
+}
+
 test "a key line under a layer applies to that layer alone" {
   expect actions(
     "key [^] opens up/layer main/[^][x]/layer up/[^][x]/key [^] opens main/key [x] opens up"
@@ -293,6 +299,12 @@ test "any letter with parts can be half of a pair, unless NFC splits it, and non
     expect actions(with_pair("{written}x x{written}")) == [[expected]]
     expect actions(with_pair("{parts}x x{parts}")) == [[expected]]
   }
+}
+
+test "a pair that could be cut in two places is cut at the earlier" {
+  // Two of this Tulu-Tigalari vowel sign compose to U+113C5.
+  expect actions(with_pair("\u{113c2}".repeat(3)))
+    == [[:changes_last(Map.of_pairs([('\u{113c2}', '\u{113c5}')]))]]
 }
 
 test "a remark after a key's text isn't typed, even if it ends in a quote" {
