@@ -545,6 +545,39 @@ test "a letter that NFC splits doesn't pass for a pair" with scenarios {
   })
 }
 
+test "a shift key that's only defined for another layer is refused" with scenarios {
+  drawn = "layer main\n[a][⇧]\nkey [⇧] opens shift\nlayer shift returns to main\n[A][⇧]\n"
+  with_tool(() => {
+    expect run_on(drawn, "a\n", "--size 300x100") == refusal(
+      "keys.txt:5:4: [⇧] needs a `key` line, since line 3 only defines it for another layer"
+    )
+  })
+}
+
+test "a layer key's label can be told to type, and an accent key's needn't be" with scenarios {
+  drawn = "layer main\n[a][^][1]\nkey [1] opens numbers\nkey [^] changes next \"aâ\"\n"
+    + "layer numbers returns to main\n[2][^][1]\nkey [1] types \"1\"\n"
+  expected = `{"width":300,"height":100,"regions":[{"x":0,"y":0,"width":100,"height":100},`
+    + `{"x":100,"y":0,"width":100,"height":100},{"x":200,"y":0,"width":100,"height":100}],`
+    + `"layers":[{"name":"main","keys":[{"label":"a","types":"a","next_layer":0},`
+    + `{"label":"^","changes_next":{"a":"â"},"next_layer":0},`
+    + `{"label":"1","next_layer":1}]},`
+    + `{"name":"numbers","keys":[{"label":"2","types":"2","next_layer":0},`
+    + `{"label":"^","types":"^","next_layer":0},`
+    + `{"label":"1","types":"1","next_layer":0}]}],`
+    + `"characters":[{"text":"a","reachable":true,"taps":[0]},`
+    + `{"text":"2","reachable":true,"taps":[2,0]},`
+    + `{"text":"^","reachable":true,"taps":[2,1]},`
+    + `{"text":"1","reachable":true,"taps":[2,2]},`
+    + `{"text":"â","reachable":true,"taps":[1,0]}],`
+    + `"lists":[{"name":"words.txt","words":[{"word":"â1","line":1,"taps":[1,0,2,2]},`
+    + `{"word":"2^","line":2,"taps":[2,0,2,1]}]}],"untypable":[]}`
+  with_tool(() => {
+    expect run_on(drawn, "â1\n2^\n", "--size 300x100 --json")
+      == CommandResult { stdout: "{expected}\n" }
+  })
+}
+
 const school_drawing: [u8] = embed "../examples/school.txt"
 const class_list: [u8] = embed "../examples/class-4.txt"
 
