@@ -43,6 +43,14 @@ type Draft {
   layer_indexes: Map<Text, Size> = Map(),
 }
 
+// A *control* opens a layer or sends a command. A `key` line under some layer makes this label one.
+spec fn is_control_in(sections: [Section], label: Text) -> Bool {
+  any section in sections {
+    section.definitions.get(label) is some(definition)
+      and definition.meaning is :opens(_) | :sends(_)
+  }
+}
+
 pub fn read(text: Str) -> Drawing {
   var draft = Draft {}
   for index, line in text_file.lines(text) { draft.add_line(line, index + 1) }
@@ -247,6 +255,15 @@ fn missing_key(section: Section, main: Section, at: Size) -> Rejection {
 fn Draft.layer_of(self, section: Section) -> Layer {
   claim if succeeds {
     has_clear_labels(result) and result.keys.size == section.picture.keys.size
+  }
+
+  // A label that opens a layer or sends a command never types unless a `key` line says so.
+  claim if succeeds {
+    every key in result.keys {
+      if key.action is :types(_) and is_control_in(@sections, key.label) {
+        section.definitions.has(key.label) or @definitions.has(key.label)
+      }
+    }
   }
 
   after_typing = @find_layer(section.returns_to, section.line)

@@ -76,6 +76,22 @@ test "a random keyboard's rejection names just the layers with no way back" (see
   }
 }
 
+test "a random keyboard is rejected at its first key that's only defined elsewhere" (seed: u64) {
+  for sketch in model.rough_sketches(seed) {
+    (layer, at) = sketch.unclear_keys().first() else continue
+    (text, label, spot) = (sketch.draw(), sketch.layers[layer].labels[at], sketch.spots[at])
+    other = sketch.layer_with_control(label) else panic("that's why the key is unclear")
+    lines = text.lines()
+    [top, other_top] = [layer, other].filter_map(each => lines.find("layer {sketch.heading(each)}"))
+      else panic("every layer is drawn")
+    below = lines[other_top..].find("key {model.describe(label, sketch.effect(other, label))}")
+      else panic("every key line is drawn")
+    expect rejection(text)
+      == "{top + 2 + spot.row}:{spot.left + 1}: [{label}] needs a `key` line, "
+        + "since line {other_top + below + 1} only defines it for another layer"
+  }
+}
+
 fn expect_same_meaning(changed: Str, plain: Str) {
   expect rejection(changed) == rejection(plain)
   if rejection(plain) == "accepted" {

@@ -31,6 +31,19 @@ const plain_count = 8
 // Generated values lean toward the smallest, and those keyboards can type next to nothing. So a
 // test's parameter is just a seed.
 pub fn sketches(seed: u64) -> List<Sketch> {
+  var all = rough_sketches(seed)
+  for edit sketch in all {
+    for (layer, at) in sketch.unclear_keys() {
+      label = sketch.layers[layer].labels[at]
+      sketch.layers[layer].own[label] = :types(label)
+    }
+  }
+
+  all
+}
+
+// These may still have unclear keys.
+pub fn rough_sketches(seed: u64) -> List<Sketch> {
   var rng = random.new(seed)
   plain = List.filled_by(plain_count, _ => random_sketch(edit rng))
   plain + List.filled_by(4, _ => random_sketch_with_accents(edit rng))
@@ -258,6 +271,25 @@ pub fn Sketch.effect(self, layer: Int, label: Str) -> Effect {
   @layers[layer].own.get(label) else @common.get(label) else :types(label)
 }
 
+// The first layer with a `key` line of its own that makes this label open a layer or send a
+// command.
+pub fn Sketch.layer_with_control(self, label: Str) -> Int? {
+  @layers.find_where(layer => layer.own.get(label) is some(:opens(_) | :sends(_)))
+}
+
+// The layer and the number of each key that has such a label, and no `key` line.
+pub fn Sketch.unclear_keys(self) -> List<(Int, Int)> {
+  var found = List<(Int, Int)>()
+  for number, layer in @layers {
+    for at, label in layer.labels {
+      if layer.own.has(label) or @common.has(label) { continue }
+      if @layer_with_control(label) is not none { found.push((number, at)) }
+    }
+  }
+
+  found
+}
+
 pub fn Sketch.press(self, screen: Screen, label: Str) -> Screen {
   returned = Screen { ..screen, layer: @layers[screen.layer].returns_to }
   match @effect(screen.layer, label) {
@@ -464,6 +496,11 @@ test "the random keyboards often have each thing that's worth comparing" {
   })
 
   expect overriding >= 10 and tied >= 10
+}
+
+test "the rough keyboards often have an unclear key, and often don't" {
+  rough = List.filled_by(25, seed => u64(seed)).flat_map(rough_sketches)
+  expect 50 <= rough.count(sketch => sketch.unclear_keys().is_empty()) <= rough.size - 50
 }
 
 // What each of these taps does.
