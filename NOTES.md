@@ -18,6 +18,7 @@
 12. A report has the same layers, characters and taps with `--min-width` as without it.
 13. Without `--min-width`, no region is widened.
 14. An accepted accent pair turns the letter that I wrote first into the one that I wrote second.
+15. A label that opens a layer or sends a command never types on another layer unless a `key` line says so.
 
 ## Other rules that a user would notice
 - Every word starts on the main layer, and may end on any. If sequences tie, the one with earlier keys wins, even if that taps the next letter's accent before the last letter has been changed.
@@ -42,6 +43,7 @@
 - Blank lines and comments inside a picture aren't rows.
 - A drawing is rejected if it has a tab, another control character or a direction mark in a row, a `key` line or a `layer` line, apart from left-to-right marks outside a row's keys. Such a mark is also rejected before a comment's #, or on a line with nothing else.
 - A drawing is rejected if a label of several characters has no `key` line, or if no key uses a `key` line.
+- A rejection under rule 15 names the first line that makes the label `opens` or `sends`. It comes before those for an unused `key` line or no way back.
 - A comment needs a line of its own. A key's text may hold quotes, with no escapes, but it's rejected if one has any kind of space or a # after it. Other quoted spaces are typed as written, in NFC like all of the text.
 - In a `key` or `layer` line, outside the label and the quoted text, every kind of space that's trimmed from a word counts as an ordinary one, unless it's a control character. A name may hold a #. Rows take only ordinary spaces between keys.
 - Only the first mistake in a drawing is reported, except that all the layers with no way back are named.

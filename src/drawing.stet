@@ -41,7 +41,9 @@ type Draft {
   definitions: Map<Text, Definition> = Map(),
   sections: List<Section> = [],
   layer_indexes: Map<Text, Size> = Map(),
+  control_lines: Map<Text, Int> = Map(),  // the first under a layer that makes each label a control
 }
+  claim every label: Text { is_control_in(@sections, label) == @control_lines.has(label) }
 
 // A *control* opens a layer or sends a command. A `key` line under some layer makes this label one.
 spec fn is_control_in(sections: [Section], label: Text) -> Bool {
@@ -99,6 +101,8 @@ fn check_printable(text: Str, line: Int) {
 }
 
 fn Draft.add_section(edit self, take section: Section) {
+  require section.definitions.is_empty()
+
   if @layer_indexes.has(section.name) {
     fail Rejection { line: section.line, message: "there's already a layer called {section.name}" }
   }
@@ -135,6 +139,9 @@ fn Draft.add_definition(edit self, text: Str, line: Int) {
   }
 
   definitions[label] = Definition { line, meaning }
+  if not @sections.is_empty() and meaning is :opens(_) | :sends(_) {
+    _ = @control_lines.get_or_insert(label, line)
+  }
 }
 
 // Reads what follows the word `key`.
@@ -280,6 +287,13 @@ fn Draft.action_of(self, section: Section, key: DrawnKey) -> Action {
       :opens(name) => :opens(@find_layer(name, definition.line))
       :sends(command) => :sends(command)
     }
+  }
+
+  if @control_lines.get(key.label) is some(line) {
+    fail section.rejection_at(
+      key,
+      "[{key.label}] needs a `key` line, since line {line} only defines it for another layer",
+    )
   }
 
   match unicode.grapheme_count(key.label) {

@@ -196,9 +196,16 @@ test "the names of layers and commands are composed" {
 }
 
 test "a key line under a layer applies to that layer alone" {
-  expect actions(
-    "key [^] opens up/layer main/[^][x]/layer up/[^][x]/key [^] opens main/key [x] opens up"
-  ) == [[:opens(1), :types("x")], [:opens(0), :opens(1)]]
+  lines = "key [^] opens up/layer main/[^][x]/layer up/[^][x]/key [^] opens main/key [x] opens up"
+  expect rejection(lines)
+    == "3:4: [x] needs a `key` line, since line 7 only defines it for another layer"
+  expect actions(`key [x] types "x"/` + lines) == [[:opens(1), :types("x")], [:opens(0), :opens(1)]]
+}
+
+test "a label that only types or changes letters on another layer needs no key line" {
+  meaning = each(`types "y"`, `changes next "aá"`, `changes last "aá"`)
+  expect actions("layer main/[x]/layer up returns to main/[x]/key [x] {meaning}")[0]
+    == [:types("x")]
 }
 
 test "a key line that's wrong or unused is rejected" {
@@ -208,6 +215,10 @@ test "a key line that's wrong or unused is rejected" {
   expect rejection("key [a] sends x/layer main/[a]/key [a] sends y")
     == "1: no key uses this definition of [a]"
   expect rejection("layer main/[a]/key [^] opens main/layer up/[^]")
+    == "5:1: [^] needs a `key` line, since line 3 only defines it for another layer"
+  expect rejection("layer main/[a]/key [^] opens main/layer up/[^]/key [^] opens main")
+    == "3: no key uses this definition of [^]"
+  expect rejection(`layer main/[a]/key [^] types "b"/layer up/[^]`)
     == "3: no key uses this definition of [^]"
 }
 
