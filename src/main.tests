@@ -578,6 +578,36 @@ test "a layer key's label can be told to type, and an accent key's needn't be" w
   })
 }
 
+test "a vowel sign that's drawn on a dotted circle types just the sign" with scenarios {
+  drawn = "layer main\n[ फ ][ ◌\u{942} ][ ल ][ ◌ ]\n"
+  expected = """
+    Touch regions in 400x100 pixels
+    key    x  y  width  height  main
+      0    0  0    100     100  [फ]
+      1  100  0    100     100  [◌ू]
+      2  200  0    100     100  [ल]
+      3  300  0    100     100  [◌]
+
+    Layer main
+      [◌ू] types "\u{942}"
+
+    Characters
+      "फ"  [फ]
+      "\u{942}"  [◌ू]
+      "ल"  [ल]
+      "◌"  [◌]
+
+    Words in words.txt
+      फूल                [फ][◌ू][ल]
+
+    1 of 1 word can be typed.
+
+    """
+  with_tool(() => {
+    expect run_on(drawn, "फ\u{942}ल\n", "--size 400x100") == CommandResult { stdout: expected }
+  })
+}
+
 const school_drawing: [u8] = embed "../examples/school.txt"
 const class_list: [u8] = embed "../examples/class-4.txt"
 
