@@ -334,6 +334,23 @@ test "a pair that could be cut in two places is cut at the earlier" {
     == [[:changes_last(Map.of_pairs([('\u{113c2}', '\u{113c5}')]))]]
 }
 
+test "every sign that sits on a dotted circle is typed alone, and keeps its label" {
+  signs = code_points_where(c => unicode.grapheme_count("◌{c}") == 1).map(c => "{c}")
+  expect signs.size > 2000
+  for sign in signs + ["\u{651}\u{64e}", "\u{942}\u{901}"] {
+    expect read("layer main\n[ ◌{sign} ]").keyboard.layers[0].keys
+      == [Key { label: unicode.nfc("◌{sign}"), action: :types(unicode.nfc(sign)) }]
+  }
+}
+
+test "a dotted circle is only dropped from the start of one character with no key line" {
+  expect actions("layer main/[◌][x\u{301}][\u{600}◌]")
+    == [[:types("◌"), :types("x\u{301}"), :types("\u{600}◌")]]
+  expect actions("key [◌\u{942}] types \"◌\u{942}\"/layer main/[◌\u{942}]")
+    == [[:types("◌\u{942}")]]
+  expect rejection("layer main/[◌a]") == "2:1: [◌a] isn't one character, so it needs a `key` line"
+}
+
 test "a remark after a key's text isn't typed, even if it ends in a quote" {
   remark = each(`  # was ".org"`, `#".org"`, ` or ".org"`)
   expect rejection(`key [.com] types ".com"` + remark + "/layer main/[.com]")

@@ -20,8 +20,25 @@ pub data Sketch { spots: List<Spot>, common: Map<Text, Effect>, layers: List<Ske
 // What a pupil sees, and the pairs of any accent that's waiting.
 pub data Screen { text: Text = "", layer: Int = 0, waiting: Text = "" }
 
+const circled_accent = "◌\u{301}"
+
 // Few, so that keys often repeat and sequences tie.
-const labels: List<Text> = ["a", "a", "b", "b", "é", "あ", "[", "]", "", "ab", "up", "a b"]
+const labels: List<Text> = [
+  "a",
+  "a",
+  "b",
+  "b",
+  "é",
+  "あ",
+  "[",
+  "]",
+  "",
+  "ab",
+  "up",
+  "a b",
+  circled_accent,
+]
+
 const texts: List<Text> = ["a", "b", "é", "ab", "ba", " ", "\u{301}", "b\u{301}"]
 const pair_letters = ['a', 'a', 'b', 'b', 'é', 'á', '\u{301}']
 
@@ -56,7 +73,8 @@ fn random_sketch(edit rng: Rng) -> Sketch {
     drawn = sketch.spots.map(_ => copy labels[rng.below(labels.size)])
     var own = Map<Text, Effect>()
     for label in Set.of(drawn) {
-      if label == "" or (label.char_count() == 1 and rng.chance(0.7)) { continue }
+      is_one_character = label.char_count() == 1 or label == circled_accent
+      if label == "" or (is_one_character and rng.chance(0.7)) { continue }
       effect = random_effect(edit rng, layer_count)
       if rng.chance(0.5) { own[label] = effect } else { sketch.common[label] = effect }
     }
@@ -146,13 +164,19 @@ fn Sketch.picture(self, layer: SketchLayer) -> Text {
     }
 
     label = layer.labels[at]
-    columns = if label == "あ" { 2 } else { label.char_count() }
+    columns = label.char_list().sum(columns_of)
     padding = spot.right - spot.left - 2 - columns
     text += "[{" ".repeat(padding / 2)}{label}{" ".repeat(padding - padding / 2)}]"
     previous = spot
   }
 
   text
+}
+
+table columns_of(c: Char) -> Int {
+  'あ'      => 2
+  '\u{301}' => 0
+  else      => 1
 }
 
 const line_endings: List<Text> = ["\n", "\r\n", "\r", "\u{2028}", "\u{2029}"]
@@ -207,7 +231,7 @@ pub fn Sketch.draw_with_marks(self, seed: u64) -> Text {
       is_in_key = @spots.any(spot => spot.row == row and spot.left < column < spot.right)
       if row >= 0 and not is_in_key { marked += "\u{200e}".repeat(rng.below(3)) }
       marked.push_char(c)
-      column += if c == 'あ' { 2 } else { 1 }
+      column += columns_of(c)
     }
   }
 
@@ -268,7 +292,8 @@ pub fn have_own_pixels(boxes: [[Int; 4]], screen_width: Int) -> Bool {
 
 pub fn Sketch.effect(self, layer: Int, label: Str) -> Effect {
   if label == "" { return :nothing }
-  @layers[layer].own.get(label) else @common.get(label) else :types(label)
+  typed = if label == circled_accent { "\u{301}" } else { label }
+  @layers[layer].own.get(label) else @common.get(label) else :types(typed)
 }
 
 // The first layer with a `key` line of its own that makes this label open a layer or send a
