@@ -41,6 +41,7 @@ It exits with 0 if every word can be typed, and with 1 if one can't. It exits wi
     key [up] opens main
 
 - **Keys** are drawn in brackets, a row to a line. A wider drawing makes a wider key, and spaces stagger a row or leave a gap. A key with one character types it, even `[ [ ]` or `[ ] ]`. A blank key does nothing.
+- **A sign on a dotted circle** (U+25CC), such as `[ ◌ू ]`, types only the sign, unless a `key` line says otherwise. Both reports keep its label, and say what it types. `[◌]` types the circle.
 - **Layers** each have a picture, and the first is the main keyboard. Every picture has to have its keys in the same rows and columns. A layer stays until a key opens another. With `returns to LAYER`, it also gives way to that layer as soon as a key types something, or an accent key is tapped.
 - **`key` lines** give any label a meaning: `types "TEXT"`, `opens LAYER`, or `sends COMMAND` for the tablet to act on. They also make accent keys, as below. Above the first layer, they apply to all layers. Under a `layer` line, they apply to that one, and win over the shared ones.
 - **A label that `opens` or `sends` under one layer** needs a `key` line on every layer that has it, that layer's own or a shared one. Otherwise the drawing is rejected at that key. If it's meant to type there, say so, as in `key [1] types "1"`.

@@ -298,10 +298,15 @@ fn Draft.action_of(self, section: Section, key: DrawnKey) -> Action {
 
   match unicode.grapheme_count(key.label) {
     0 => :blank
-    1 => :types(key.label)
+    1 => :types(without_dotted_circle(key.label))
     else =>
       fail section.rejection_at(key, "[{key.label}] isn't one character, so it needs a `key` line")
   }
+}
+
+// A sign is usually drawn on a dotted circle, which stands for the letter that it will join.
+fn without_dotted_circle(label: Str) -> Str {
+  if label == "◌" { label } else { label.trim_prefix("◌") }
 }
 
 // A `key` line that no key uses is probably misspelled, or under the wrong layer. The key that it
