@@ -608,6 +608,30 @@ test "a vowel sign that's drawn on a dotted circle types just the sign" with sce
   })
 }
 
+test "a list's direction marks are dropped, and a joiner stays" with scenarios {
+  drawn = "layer main\n[\u{628}][\u{627}][é]\n"
+  expected = `{"width":300,"height":100,"regions":[{"x":0,"y":0,"width":100,"height":100},`
+    + `{"x":100,"y":0,"width":100,"height":100},{"x":200,"y":0,"width":100,"height":100}],`
+    + "\"layers\":[\{\"name\":\"main\",\"keys\":[\{\"label\":\"\u{628}\",\"types\":\"\u{628}\",\"next_layer\":0},"
+    + "\{\"label\":\"\u{627}\",\"types\":\"\u{627}\",\"next_layer\":0},"
+    + `{"label":"é","types":"é","next_layer":0}]}],`
+    + "\"characters\":[\{\"text\":\"\u{628}\",\"reachable\":true,\"taps\":[0]},"
+    + "\{\"text\":\"\u{627}\",\"reachable\":true,\"taps\":[1]},"
+    + `{"text":"é","reachable":true,"taps":[2]}],`
+    + "\"lists\":[\{\"name\":\"words.txt\",\"words\":[\{\"word\":\"\u{628}\u{627}\u{628}\",\"line\":1,\"taps\":[0,1,0]},"
+    + "\{\"word\":\"\u{628}\u{627}\",\"line\":3,\"taps\":[0,1]},"
+    + `{"word":"é","line":4,"taps":[2]},`
+    + "\{\"word\":\"\u{628}~\u{627}\",\"line\":5,\"missing\":[\"~\"]}]}],"
+    + "\"untypable\":[\{\"text\":\"~\",\"needed_by\":[\"\u{628}~\u{627}\"]}]}"
+  with_tool(() => {
+    expect run_on(
+      drawn,
+      "\u{200f}\u{628}\u{627}\u{628}\n\u{200f}\n\u{202b} \u{628}\u{61c}\u{627} \u{202c}\ne\u{200e}\u{301}\n\u{628}\u{200c}\u{627}\n",
+      "--size 300x100 --json",
+    ) == CommandResult { exit_code: 1, stdout: "{expected}\n".replace("~", "\u{200c}") }
+  })
+}
+
 const school_drawing: [u8] = embed "../examples/school.txt"
 const class_list: [u8] = embed "../examples/class-4.txt"
 
