@@ -194,6 +194,21 @@ pub fn saved_another_way(text: Str, seed: u64) -> Text {
   saved
 }
 
+const direction_marks = "\u{61c}\u{200e}\u{200f}\u{202a}\u{202b}\u{202c}\u{202d}\u{202e}\u{2066}\u{2067}\u{2068}\u{2069}"
+
+// The same lines, with direction marks anywhere in them.
+pub fn with_direction_marks(text: Str, seed: u64) -> Text {
+  kinds = direction_marks.char_list()
+  var rng = random.new(seed), marked = ""
+  for c in text.chars {
+    is_in_line_ending = c == '\n' and marked.ends_with("\r")
+    while not is_in_line_ending and rng.chance(0.3) { marked.push_char(kinds[rng.below(kinds.size)]) }
+    marked.push_char(c)
+  }
+
+  marked
+}
+
 // Every kind that's trimmed from a word, apart from control characters and line endings.
 pub const spaces = " \u{a0}\u{1680}\u{2000}\u{2001}\u{2002}\u{2003}\u{2004}\u{2005}\u{2006}\u{2007}\u{2008}\u{2009}\u{200a}\u{202f}\u{205f}\u{3000}"
 

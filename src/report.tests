@@ -10,3 +10,20 @@ test "a list has the same words on the same lines, however it was saved" (seed: 
   plain = model.short_words().join("\n") + "\n\n a \n"
   expect words_in(model.saved_another_way(plain, seed)) == words_in(plain)
 }
+
+test "direction marks never change a word, its line or its taps" (seed: u64) {
+  lines = model.short_words().join("\n") + "\n\n a \ne\u{301}\nb\u{301}\u{323}\n"
+  plain = model.saved_another_way(lines, seed)
+  expect words_in(model.with_direction_marks(plain, seed)) == words_in(plain)
+}
+
+test "a mark doesn't hide a byte order mark, or join two line endings" {
+  expect words_in("\u{200f}\u{feff}a\r\u{200f}\nb") == words_in("a\n\nb")
+}
+
+test "other invisible characters stay in a word" {
+  for c in "\u{ad}\u{200b}\u{200c}\u{200d}\u{2060}\u{2065}\u{206a}\u{fe0f}\u{feff}".chars {
+    expect words_in("a{c}b{c}")
+      == [Word { text: "a{c}b{c}", line: 1, outcome: :impossible(["{c}"]) }]
+  }
+}
