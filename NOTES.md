@@ -19,6 +19,7 @@
 13. Without `--min-width`, no region is widened.
 14. An accepted accent pair turns the letter that I wrote first into the one that I wrote second.
 15. A label that opens a layer or sends a command never types on another layer unless a `key` line says so.
+16. Direction marks in a list never change a word or its taps.
 
 ## Other rules that a user would notice
 - Every word starts on the main layer, and may end on any. If sequences tie, the one with earlier keys wins, even if that taps the next letter's accent before the last letter has been changed.
@@ -26,7 +27,7 @@
 - Words and keys are both put in Unicode's composed form (NFC), and then compared exactly. A letter and then a key that types a separate accent doesn't type the composed letter, since the tablet would hold other text than the word's.
 - Words are matched with their case and punctuation, so ’ isn't '. Spaces around a word and blank lines are dropped, and a repeated word is reported each time. A list has no comments.
 - A key that holds only spaces is blank, even if they're wide or no-break ones. Typing any space takes a `key` line.
-- In a list or a drawing, a line ends at LF, CR LF, CR, U+2028 or U+2029. A byte order mark is dropped from the start of any line, so files can be joined.
+- In a list or a drawing, a line ends at LF, CR LF, CR, U+2028 or U+2029. A byte order mark is dropped from the start of any line, so files can be joined. In a list, that's so even if direction marks come before it.
 - Typing a character counts as a way back to the main keyboard, on a layer that returns by itself. So does tapping an accent key, even if it changes nothing.
 - Blank keys and commands leave the layer as it is, even one that returns after typing.
 - A layer that nothing opens is accepted if it has a way back. A text that's only on such layers is listed whole as untypable unless other keys spell it or one provides it, and is needed by no word if it has several code points. Only a word that can't be typed makes the exit code 1.

@@ -22,6 +22,8 @@ Give it a drawing, any number of word lists, and the keyboard's size in pixels. 
 
 A missing character is one code point of the word's composed form (NFC), so the report names the key to add. Without a key for its vowel sign, फूल lacks just "ू". A composed letter such as "é" stays whole.
 
+Direction marks (U+061C, U+200E, U+200F, U+202A to U+202E and U+2066 to U+2069) are dropped from anywhere in a list's line, before it's trimmed and composed. Other invisible characters, such as joiners, soft hyphens and U+200B, stay in the word, since a key can type them.
+
 It exits with 0 if every word can be typed, and with 1 if one can't. It exits with 2, and prints no report, if the drawing is rejected, a file can't be read as UTF-8, the size is too small to give every key a pixel, or a key has no room for `--min-width`. It exits with 3 if the report couldn't be written.
 
 ## Drawing a keyboard
@@ -104,7 +106,7 @@ It has to count in code points, and not in UTF-16 units or whole syllables, and 
 
 ## What's proved, and what's tested
 The proofs hold for every keyboard and word, **as the program has read them**. A misread drawing would still give a wrong report. These jobs are only tested:
-- Reading the options and the files, and cutting a file into lines.
+- Reading the options and the files, cutting a file into lines, and dropping a list's direction marks.
 - Reading a drawing: where each key is and what it does, including an accent key's pairs.
 - Writing the text, the JSON, the messages and the exit code. So it's only tested that a tablet that follows the JSON's keys gets the word.
 
@@ -119,7 +121,7 @@ In the table:
 | Touch regions | They never overlap. Each has at least one pixel, and is inside the requested size. Every layer has one key for each region. Without `--min-width`, a region is where the main picture's key is, stretched to that size and rounded down. A size is only called too small if a key would get no pixels. | Naming the key in a refusal. |
 | `--min-width` | Each narrower region gets just that width, with half of the extra on each side and an odd pixel on the right. Nothing else about the regions changes, so each still covers its old pixels. A valid width is only refused if regions would overlap or leave the size. | That the rest of the report is the same as without it. |
 | Layers | Every layer of an accepted keyboard has a way back to the main one, though it may mean typing something. A keyboard is only rejected for that when a layer has none, and just those layers are picked out. | Naming them in the message. |
-| Words | Each line of a list that isn't blank is in the report, in order, trimmed and in NFC. Its taps type exactly that word, and no shorter sequence does. A word is only called impossible if no sequence types it. | That earlier keys win a tie. The totals. |
+| Words | Each line of a list that isn't blank is in the report, in order, trimmed and in NFC, once its direction marks are dropped. Its taps type exactly that word, and no shorter sequence does. A word is only called impossible if no sequence types it. | That earlier keys win a tie. The totals. |
 | Characters | The list has just the texts that are on keys, and the results of accent keys. Each has its fewest taps, if any type it. One with no taps is called reachable exactly when a reachable key provides it. | Their order, and the words that explain one with no taps. |
 | What can't be typed | An impossible word is said to lack exactly those of its code points that no reachable key provides there. The list has just those and the unreachable characters, each with the words that lack it. Nothing on it can be typed by itself. | Their order, that a word names each only once, and their U+ numbers. |
 | Labels | The labels for a sequence of taps are those that the keys show when they're tapped. Keys with the same label on one layer do the same thing. | Putting the labels beside the right word. |

@@ -194,7 +194,8 @@ pub fn saved_another_way(text: Str, seed: u64) -> Text {
   saved
 }
 
-const direction_marks = "\u{61c}\u{200e}\u{200f}\u{202a}\u{202b}\u{202c}\u{202d}\u{202e}\u{2066}\u{2067}\u{2068}\u{2069}"
+const direction_marks =
+  "\u{61c}\u{200e}\u{200f}\u{202a}\u{202b}\u{202c}\u{202d}\u{202e}\u{2066}\u{2067}\u{2068}\u{2069}"
 
 // The same lines, with direction marks anywhere in them.
 pub fn with_direction_marks(text: Str, seed: u64) -> Text {
@@ -202,7 +203,10 @@ pub fn with_direction_marks(text: Str, seed: u64) -> Text {
   var rng = random.new(seed), marked = ""
   for c in text.chars {
     is_in_line_ending = c == '\n' and marked.ends_with("\r")
-    while not is_in_line_ending and rng.chance(0.3) { marked.push_char(kinds[rng.below(kinds.size)]) }
+    while not is_in_line_ending and rng.chance(0.3) {
+      marked.push_char(kinds[rng.below(kinds.size)])
+    }
+
     marked.push_char(c)
   }
 

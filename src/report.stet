@@ -88,7 +88,9 @@ pub fn Report.new(drawing: Drawing, size: ScreenSize, min_width: Pixels = 1) -> 
   }
 }
 
-spec fn word_on(line: Str) -> Text { unicode.nfc(unicode.trim(line)) }
+spec fn word_on(line: Str) -> Text {
+  unicode.nfc(unicode.trim(text_file.without_direction_marks(line)))
+}
 
 // There's one word for each of the first `count` lines that isn't blank, in the same order.
 spec fn are_words_of(words: [Word], lines: [Str], count: Int) -> Bool {
@@ -109,7 +111,7 @@ pub fn Report.add_list(edit self, name: Str, contents: Str) {
 
   var words = List<Word>()
   for index, line in text_file.lines(contents) {
-    text = unicode.nfc(unicode.trim(line))
+    text = unicode.nfc(unicode.trim(text_file.without_direction_marks(line)))
     if text.is_empty() { continue }
     outcome: Outcome = match spelling.shortest_taps(@keyboard, @accents, text) {
       some(taps) => :taps(taps)
