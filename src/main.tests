@@ -632,6 +632,34 @@ test "a list's direction marks are dropped, and a joiner stays" with scenarios {
   })
 }
 
+test "a remark after a zero-width space is refused" with scenarios {
+  message = "keys.txt:1: expected `key [LABEL]`, and then `types \"TEXT\"`, "
+    + "`changes next \"PAIRS\"`, `changes last \"PAIRS\"`, `opens LAYER` or `sends COMMAND`"
+  drawn = "key [c] types \".com\"\u{200b} # was \".org\"\nlayer main\n[a][c]\n"
+  with_tool(() => {
+    expect run_on(drawn, "a\n", "--size 300x100") == refusal(message)
+  })
+}
+
+test "a zero-width space is a space outside a key's quotes, and is typed inside them"
+    with scenarios {
+  drawn = "key [e] sends enter\u{200b}\nkey [z]\u{2060}types \"\u{200b}\"\u{feff}\n"
+    + "layer main\u{2060}\n[a][e][z]\n"
+  expected = `{"width":300,"height":100,"regions":[{"x":0,"y":0,"width":100,"height":100},`
+    + `{"x":100,"y":0,"width":100,"height":100},{"x":200,"y":0,"width":100,"height":100}],`
+    + `"layers":[{"name":"main","keys":[{"label":"a","types":"a","next_layer":0},`
+    + `{"label":"e","sends":"enter","next_layer":0},`
+    + `{"label":"z","types":"~","next_layer":0}]}],`
+    + `"characters":[{"text":"a","reachable":true,"taps":[0]},`
+    + `{"text":"~","reachable":true,"taps":[2]}],`
+    + `"lists":[{"name":"words.txt","words":[{"word":"a","line":1,"taps":[0]}]}],`
+    + `"untypable":[]}`
+  with_tool(() => {
+    expect run_on(drawn, "a\n", "--size 300x100 --json")
+      == CommandResult { stdout: "{expected}\n".replace("~", "\u{200b}") }
+  })
+}
+
 const school_drawing: [u8] = embed "../examples/school.txt"
 const class_list: [u8] = embed "../examples/class-4.txt"
 
