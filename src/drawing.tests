@@ -411,7 +411,7 @@ test "a comment at the end of any line is rejected at that line" (fragments: Lis
   ]
   expect rejection(lines.join("/")) == "accepted"
   for at in 0..lines.size {
-    for space in model.spaces.chars {
+    for space in model.line_spaces.chars {
       var changed = copy lines
       changed[at] += "{space}{comment}"
       expect rejection(changed.join("/")).starts_with("{at + 1}:")
@@ -425,7 +425,7 @@ test "a key's text can hold quotes, spaces and #" {
 }
 
 test "a key types a quoted space of any kind, unless it follows a quote" {
-  for space in model.spaces.chars {
+  for space in model.line_spaces.chars {
     text = "{space}a{space}\"b{space}"
     expect actions("key [a] types \"{text}\"/layer main/[a]") == [[:types(unicode.nfc(text))]]
     expect rejection("key [a] types \"a\"{space}b\"/layer main/[a]")
@@ -442,6 +442,16 @@ test "an unusual space isn't an ordinary one in a label, a row or a line of its 
     for rest in ["[a]", "# A comment", ""] {
       expect rejection("layer main/{space}{rest}").starts_with("2: expected a row of keys")
     }
+  }
+}
+
+test "a zero-width space isn't a space in a label, a row or a pair" {
+  for c in model.zero_width_spaces.chars {
+    expect actions("key [a{c}] sends x/layer main/[a{c}][a][{c}]")
+      == [[:sends("x"), :types("a"), :types("{c}")]]
+    expect rejection("layer main/[a]{c}[b]") == "2:4: only spaces can come between keys"
+    expect actions(with_pair("a{c}")) == [[:changes_last(Map.of_pairs([('a', c)]))]]
+    expect is_refused_as_pair("aá{c}eé")
   }
 }
 

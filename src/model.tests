@@ -216,6 +216,10 @@ pub fn with_direction_marks(text: Str, seed: u64) -> Text {
 // Every kind that's trimmed from a word, apart from control characters and line endings.
 pub const spaces = " \u{a0}\u{1680}\u{2000}\u{2001}\u{2002}\u{2003}\u{2004}\u{2005}\u{2006}\u{2007}\u{2008}\u{2009}\u{200a}\u{202f}\u{205f}\u{3000}"
 
+// These count as spaces too, in a `key` or `layer` line, outside its label and its quotes.
+pub const zero_width_spaces = "\u{200b}\u{2060}\u{feff}"
+pub const line_spaces: Text = spaces + zero_width_spaces
+
 // The same drawing, with any spaces before, between and after the words of `key` and `layer` lines.
 pub fn spaced_another_way(text: Str, seed: u64) -> Text {
   var rng = random.new(seed), spaced = ""
@@ -236,7 +240,7 @@ pub fn spaced_another_way(text: Str, seed: u64) -> Text {
 }
 
 fn random_spaces(edit rng: Rng) -> Text {
-  kinds = spaces.char_list()
+  kinds = line_spaces.char_list()
   List.filled_by(rng.between(1, 2), _ => "{kinds[rng.below(kinds.size)]}").join("")
 }
 
