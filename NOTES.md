@@ -26,7 +26,7 @@
 - A word's taps never include a command, since only the tablet knows what one does. So "qu" and then backspace doesn't type "q".
 - Words and keys are both put in Unicode's composed form (NFC), and then compared exactly. A letter and then a key that types a separate accent doesn't type the composed letter, since the tablet would hold other text than the word's.
 - Words are matched with their case and punctuation, so ’ isn't '. Spaces around a word and blank lines are dropped, and a repeated word is reported each time. A list has no comments.
-- A key that holds only spaces is blank, even if they're wide or no-break ones. Typing any space takes a `key` line.
+- A key that holds only spaces is blank, even if they're wide or no-break ones. Typing one takes a `key` line. But a zero-width space is part of a label, like any other character.
 - In a list or a drawing, a line ends at LF, CR LF, CR, U+2028 or U+2029. A byte order mark is dropped from the start of any line, so files can be joined. In a list, that's so even if direction marks come before it.
 - Typing a character counts as a way back to the main keyboard, on a layer that returns by itself. So does tapping an accent key, even if it changes nothing.
 - Blank keys and commands leave the layer as it is, even one that returns after typing.
@@ -46,5 +46,5 @@
 - A drawing is rejected if a label of several characters has no `key` line, or if no key uses a `key` line.
 - A rejection under rule 15 names the first line that makes the label `opens` or `sends`. It comes before those for an unused `key` line or no way back.
 - A comment needs a line of its own. A key's text may hold quotes, with no escapes, but it's rejected if one has any kind of space or a # after it. Other quoted spaces are typed as written, in NFC like all of the text.
-- In a `key` or `layer` line, outside the label and the quoted text, every kind of space that's trimmed from a word counts as an ordinary one, unless it's a control character. A name may hold a #. Rows take only ordinary spaces between keys.
+- A name may hold a #. Rows take only ordinary spaces between keys.
 - Only the first mistake in a drawing is reported, except that all the layers with no way back are named.

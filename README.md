@@ -48,12 +48,14 @@ It exits with 0 if every word can be typed, and with 1 if one can't. It exits wi
 - **`key` lines** give any label a meaning: `types "TEXT"`, `opens LAYER`, or `sends COMMAND` for the tablet to act on. They also make accent keys, as below. Above the first layer, they apply to all layers. Under a `layer` line, they apply to that one, and win over the shared ones.
 - **A label that `opens` or `sends` under one layer** needs a `key` line on every layer that has it, that layer's own or a shared one. Otherwise the drawing is rejected at that key. If it's meant to type there, say so, as in `key [1] types "1"`.
 
+In a `key` or `layer` line, outside the label and the quoted text, these all count as spaces: U+0020, U+00A0, U+1680, U+2000 to U+200A, U+202F, U+205F and U+3000, and the zero-width U+200B, U+2060 and U+FEFF. A key types any that are inside its text, but the line is rejected if one comes just after a quote there. A remark needs a line of its own.
+
 ### Accent keys
 
     key [´] changes next "aá eé EÉ"
     key [゛] changes last "はば ばぱ ぱは"
 
-The quotes hold one or more pairs, with spaces between them. A pair is a letter and then its result, which have to differ. No letter may begin two pairs, and no pair may hold a quote.
+The quotes hold one or more pairs, with spaces between them, though not zero-width ones. A pair is a letter and then its result, which have to differ. No letter may begin two pairs, and no pair may hold a quote.
 
 Each half of a pair has to be one code point when it's composed (NFC) by itself, so "e", "e", U+0301 is e to é. If several cuts give that, the earliest counts. A pair is rejected if none does, or if the whole of it composes to one code point. **A letter that NFC splits can't be in a pair,** such as Hindi ज़ (U+095B). Give it, or its dot, a key that types it.
 

@@ -76,8 +76,8 @@ fn Draft.add_line(edit self, text: Str, line: Int) {
   }
 
   check_printable(text, line)
-  match unicode.words(unicode.nfc(content)) {
-    ["key", ..] => @add_definition(unicode.trim(content).trim_prefix("key"), line)
+  match words_of(unicode.nfc(content)) {
+    ["key", ..] => @add_definition(trimmed(content).trim_prefix("key"), line)
     ["layer", name] => @add_section(Section { name, line, returns_to: name })
     ["layer", name, "returns", "to", other] =>
       @add_section(Section { name, line, returns_to: other })
@@ -86,6 +86,15 @@ fn Draft.add_line(edit self, text: Str, line: Int) {
       message: "expected a row of keys, a `key` line, `layer NAME` or `layer NAME returns to LAYER`",
     }
   }
+}
+
+// A space in a `key` or `layer` line. Unicode's own list leaves out the zero-width ones.
+fn is_line_space(c: Char) -> Bool { c.is_space() or c is '\u{200b}' | '\u{2060}' | '\u{feff}' }
+
+fn trimmed(text: Str) -> Str { unicode.trim_where(text, is_line_space) }
+
+fn words_of(text: Str) -> List<Str> {
+  unicode.split_where(text, is_line_space).filter(word => not word.is_empty())
 }
 
 // This looks past all control characters, so that a rejection names one that a row can't hold.
@@ -146,12 +155,12 @@ fn Draft.add_definition(edit self, text: Str, line: Int) {
 
 // Reads what follows the word `key`.
 fn parse_definition(text: Str, line: Int) -> (Text, Meaning)? {
-  (inside, rest) = try picture.cut_key(unicode.trim(text))
+  (inside, rest) = try picture.cut_key(trimmed(text))
   label = picture.label_of(inside)
   if label.is_empty() { return none }
 
-  phrase = unicode.trim(rest)
-  match unicode.words(phrase) {
+  phrase = trimmed(rest)
+  match words_of(phrase) {
     ["types", ..] => (label, :types(unicode.nfc(try quoted_after(phrase, "types"))))
     ["changes", "next", ..] =>
       (label, :changes_next(parse_pairs(try quoted_after(phrase, "next"), line)))
@@ -166,11 +175,11 @@ fn parse_definition(text: Str, line: Int) -> (Text, Meaning)? {
 // The text runs to the last quote, so it needs no escapes. But an earlier quote with a space or a #
 // after it looks like the end, and what follows is more likely a remark than something to type.
 fn quoted_after(phrase: Str, keyword: Str) -> Str? {
-  operand = unicode.trim(try phrase.cut_text(keyword).1)
+  operand = trimmed(try phrase.cut_text(keyword).1)
   text = try (try operand.strip_prefix(`"`)).strip_suffix(`"`)
   if text.is_empty() { return none }
   for (at, c) in unicode.char_indices(text) {
-    if (c.is_space() or c == '#') and text[..at].ends_with(`"`) { return none }
+    if (is_line_space(c) or c == '#') and text[..at].ends_with(`"`) { return none }
   }
 
   text

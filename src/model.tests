@@ -225,12 +225,16 @@ pub fn spaced_another_way(text: Str, seed: u64) -> Text {
   var rng = random.new(seed), spaced = ""
   for line in text.lines() {
     if line.starts_with("key") or line.starts_with("layer") {
+      var is_in_quotes = false
+
       // A ~ stands in for the space in a label or a text, which has to stay as it is.
       for word in line.replace("[a b]", "[a~b]").replace(`" "`, `"~"`).words() {
-        spaced += random_spaces(edit rng) + word.replace("~", " ")
+        spaced += random_spaces(edit rng, if is_in_quotes { spaces } else { line_spaces })
+        spaced += word.replace("~", " ")
+        if word.count(`"`) == 1 { is_in_quotes = not is_in_quotes }
       }
 
-      spaced += "{random_spaces(edit rng)}\n"
+      spaced += "{random_spaces(edit rng, line_spaces)}\n"
     } else {
       spaced += "{line}\n"
     }
@@ -239,8 +243,8 @@ pub fn spaced_another_way(text: Str, seed: u64) -> Text {
   spaced
 }
 
-fn random_spaces(edit rng: Rng) -> Text {
-  kinds = line_spaces.char_list()
+fn random_spaces(edit rng: Rng, allowed: Str) -> Text {
+  kinds = allowed.char_list()
   List.filled_by(rng.between(1, 2), _ => "{kinds[rng.below(kinds.size)]}").join("")
 }
 
