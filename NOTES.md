@@ -1,7 +1,7 @@
 # Notes
 
 ## Open questions about the spec
-- **What should `--min-width` do when a key has no room to grow?** Widened as the ticket says, a region can overlap another or leave the requested size, which SPEC.md and rules 1 and 2 forbid. Those rules win: just those runs are refused, with exit code 2, no report, and a message that names the option and the keys. So the option only helps a key that's drawn with gaps beside it. It could instead grow a key off-center, or only as far as there's room, but a report could then have a key that's narrower than was asked, or not where the ticket puts it.
+None.
 
 ## Rules that must always hold
 1. A touch never lands on two keys: touch regions don't overlap.
@@ -20,6 +20,7 @@
 14. An accepted accent pair turns the letter that I wrote first into the one that I wrote second.
 15. A label that opens a layer or sends a command never types on another layer unless a `key` line says so.
 16. Direction marks in a list never change a word or its taps.
+17. No report has a key that's narrower than `--min-width`. If widening would overlap two regions or take one outside the size, the run is refused.
 
 ## Other rules that a user would notice
 - Every word starts on the main layer, and may end on any. If sequences tie, the one with earlier keys wins, even if that taps the next letter's accent before the last letter has been changed.

@@ -77,7 +77,7 @@ To have the editor show the keys in their real order, put a left-to-right mark (
 
 At `--size 230x60`, this comma has x 100 and width 30. With `--min-width 45`, both reports give it x 93 and width 45. Every kind of key is widened, even a blank one. The other regions, and the layers, characters and taps, stay as they are.
 
-**A key can only grow into the gaps beside it.** Regions may touch, but if two would overlap, or one would go outside the size, the command exits with 2 and prints no report:
+**A key can only grow into the gaps beside it.** Regions may touch, but if two would overlap, or one would go outside the size, the command exits with 2 and prints no report. So no report has a key that's narrower than was asked.
 
     keydraw: --min-width 71 is too wide for 230x60: key 2 [b] would go outside the keyboard
 
