@@ -63,3 +63,28 @@ code=0
 "$PROGRAM" gaps --size 4000150x10 --min-width 41 > out 2> err || code=$?
 [ "$code" = 2 ]
 grep -qF 'key 1 [] would overlap key 2 []' err
+
+# 50,000 layers whose keys type their labels, and a last one that makes one of those a command.
+awk 'BEGIN { for (i = 0; i < 50000; i++) printf "layer l%d returns to l0\n[a][b]\n", i }' > layers
+printf 'layer last returns to l0\n[a][c]\nkey [c] sends undo\n' >> layers
+"$PROGRAM" layers --size 60x10 --json > out
+echo 'key [a] sends redo' >> layers
+code=0
+"$PROGRAM" layers --size 60x10 > out 2> err || code=$?
+[ "$code" = 2 ]
+grep -qF 'layers:2:1: [a] needs a `key` line, since line 100004 ' err
+
+# A word among a million right-to-left marks, and then a pair of a million letters.
+printf 'layer main\n[a][b]\n' > keys
+awk 'BEGIN { printf "a"; for (i = 0; i < 1000000; i++) printf "\342\200\217"; print "b" }' > words
+"$PROGRAM" keys words --size 60x10 > out
+grep -qxF '  ab                [a][b]' out
+awk 'BEGIN {
+  printf "key [b] changes last \""
+  for (i = 0; i < 1000000; i++) printf "a"
+  print "\""
+}' >> keys
+code=0
+"$PROGRAM" keys --size 60x10 > out 2> err || code=$?
+[ "$code" = 2 ]
+grep -qF 'keys:3: "aaa' err
