@@ -123,11 +123,11 @@ In the table:
 | Touch regions | They never overlap. Each has at least one pixel, and is inside the requested size. Every layer has one key for each region. Without `--min-width`, a region is where the main picture's key is, stretched to that size and rounded down. A size is only called too small if a key would get no pixels. | Naming the key in a refusal. |
 | `--min-width` | Each narrower region gets just that width, with half of the extra on each side and an odd pixel on the right. Nothing else about the regions changes, so each still covers its old pixels. A valid width is only refused if regions would overlap or leave the size. | That the rest of the report is the same as without it. |
 | Layers | Every layer of an accepted keyboard has a way back to the main one, though it may mean typing something. A keyboard is only rejected for that when a layer has none, and just those layers are picked out. | Naming them in the message. |
-| Words | Each line of a list that isn't blank is in the report, in order, trimmed and in NFC, once its direction marks are dropped. Its taps type exactly that word, and no shorter sequence does. A word is only called impossible if no sequence types it. | That earlier keys win a tie. The totals. |
+| Words | Each line of a list that isn't blank is in the report, in order, trimmed and in NFC, once its direction marks are dropped. Its taps type exactly that word, and no shorter sequence does. A word is only called impossible if no sequence types it. | That direction marks never change a word. That earlier keys win a tie. The totals. |
 | Characters | The list has just the texts that are on keys, and the results of accent keys. Each has its fewest taps, if any type it. One with no taps is called reachable exactly when a reachable key provides it. | Their order, and the words that explain one with no taps. |
 | What can't be typed | An impossible word is said to lack exactly those of its code points that no reachable key provides there. The list has just those and the unreachable characters, each with the words that lack it. Nothing on it can be typed by itself. | Their order, that a word names each only once, and their U+ numbers. |
-| Labels | The labels for a sequence of taps are those that the keys show when they're tapped. Keys with the same label on one layer do the same thing. | Putting the labels beside the right word. |
+| Labels | The labels for a sequence of taps are those that the keys show when they're tapped. Keys with the same label on one layer do the same thing. If a layer's `key` line is read as making a label open a layer or send a command, no key with that label types without a `key` line. | Putting the labels beside the right word. That no other drawing is rejected for this, and the place that the rejection names. |
 
 **A character that isn't listed as untypable may still be impossible to type.** If ´ and e can both be reached, é is called reachable, even when the layers always put another letter between them. A word that needs it is still reported as impossible.
 
-The tests draw random keyboards of up to five layers, with staggered rows, commands, both kinds of accent key and shared `key` lines. They play the JSON's taps on a pretend tablet, and follow the text's labels as a teacher would. Both reports, and any "no way back" rejection, are compared with a model that tries every tap (src/model.tests). Their regions are widened to every width, and checked pixel by pixel. Drawings and lists are also read with random line endings and byte order marks, and `key` and `layer` lines with every kind of space and with remarks after them. Rows are read with left-to-right marks at random places outside their keys.
+The tests draw random keyboards of up to five layers, with staggered rows, commands, both kinds of accent key and shared `key` lines. They play the JSON's taps on a pretend tablet, and follow the text's labels as a teacher would. Both reports, and any "no way back" rejection, are compared with a model that tries every tap (src/model.tests). Their regions are widened to every width, and checked pixel by pixel. Drawings and lists are also read with random line endings and byte order marks, and `key` and `layer` lines with every kind of space and with remarks after them. Rows are read with left-to-right marks at random places outside their keys, and lists with direction marks anywhere. Every letter that Unicode can decompose is tried in a pair, and every sign on a dotted circle.
