@@ -1,6 +1,25 @@
 // These tests run the real main on a simulated machine.
 import server/scenarios { CommandResult, run_command, start_command, write_file }
 
+// Runs the command on a new machine that has just these files.
+fn run_with(files: [(Str, [u8])], arguments: Str) -> CommandResult {
+  var run = CommandResult {}
+  scenarios.run(main, autostart: false, files: files, () => { run = run_command(arguments) })
+  run
+}
+
+// Runs the command on a drawing in keys.txt, and any list in words.txt.
+fn run_on(drawn: [u8], options: Str, words: Str? = none) -> CommandResult {
+  list = words else return run_with([("keys.txt", drawn)], "keys.txt {options}")
+  run_with([("keys.txt", drawn), ("words.txt", list)], "keys.txt words.txt {options}")
+}
+
+fn refusal(message: Str) -> CommandResult {
+  CommandResult { exit_code: 2, stderr: "keydraw: {message}\n" }
+}
+
+// ## The layout and its layers
+
 const small_drawing = """
   key [^] opens shift
   key [sp] types " "
@@ -39,19 +58,84 @@ const small_layout = """
 
   """
 
-fn with_tool(scene: fn()) {
-  scenarios.run(main, autostart: false, files: [("keys", small_drawing)], scene)
-}
-
-fn refusal(message: Str) -> CommandResult {
-  CommandResult { exit_code: 2, stderr: "keydraw: {message}\n" }
-}
-
 test "the layout is printed" with scenarios {
-  with_tool(() => {
-    expect run_command("keys --size 120x40") == CommandResult { stdout: small_layout }
-  })
+  expect run_on(small_drawing, "--size 120x40") == CommandResult { stdout: small_layout }
 }
+
+test "--json writes the same report for a program" with scenarios {
+  expected = `{"width":90,"height":10,"regions":[`
+    + `{"x":0,"y":0,"width":30,"height":10},{"x":30,"y":0,"width":30,"height":10},`
+    + `{"x":60,"y":0,"width":30,"height":10}],"layers":[`
+    + `{"name":"main","keys":[{"label":"a","types":"a","next_layer":0},`
+    + `{"label":"^","next_layer":1},{"label":"<","sends":"undo","next_layer":0}]},`
+    + `{"name":"up","keys":[{"label":"\"","types":"\"","next_layer":0},`
+    + `{"label":"","next_layer":1},{"label":"<","sends":"undo","next_layer":1}]},`
+    + `{"name":"lost","keys":[{"label":"z","types":"z","next_layer":0},`
+    + `{"label":"","next_layer":2},{"label":"","next_layer":2}]}],`
+    + `"characters":[{"text":"a","reachable":true,"taps":[0]},`
+    + `{"text":"\"","reachable":true,"taps":[1,0]},{"text":"z","reachable":false}],`
+    + `"lists":[{"name":"words.txt","words":[{"word":"a\"","line":1,"taps":[0,1,0]},`
+    + `{"word":"ab","line":3,"missing":["b"]}]}],`
+    + `"untypable":[{"text":"b","needed_by":["ab"]},{"text":"z","needed_by":[]}]}`
+  drawn = """
+    key [^] opens up
+    key [<] sends undo
+    layer main
+    [a][^][<]
+    layer up returns to main
+    ["][ ][<]
+    layer lost returns to main
+    [z][ ][ ]
+    """
+  expect run_on(drawn, "-s 90x10 --json", words: "a\"\n\nab\n")
+    == CommandResult { exit_code: 1, stdout: "{expected}\n" }
+}
+
+test "keys that can't be reached, or not in a word's order, are explained" with scenarios {
+  ending = """
+    Characters
+      "A"  [A]
+      "a"  only after typing something else
+      "Ω"  only on a layer that can't be reached
+
+    Words in words.txt
+      Aa                [A][a]
+      aA                can't be typed: its keys can't be tapped in that order
+
+    Characters that can't be typed
+      "Ω"  U+03A9  needed by 0 words
+
+    1 of 2 words can be typed.
+
+    """
+  drawn = "layer x returns to y\n[A]\nlayer y returns to x\n[a]\nlayer z returns to x\n[Ω]"
+  run = run_on(drawn, "-s 9x9", words: "Aa\naA")
+  expect run.exit_code == 1 and run.stdout.ends_with(ending)
+}
+
+test "a layer key's label can be told to type, and an accent key's needn't be" with scenarios {
+  drawn = "layer main\n[a][^][1]\nkey [1] opens numbers\nkey [^] changes next \"aâ\"\n"
+    + "layer numbers returns to main\n[2][^][1]\nkey [1] types \"1\"\n"
+  expected = `{"width":300,"height":100,"regions":[{"x":0,"y":0,"width":100,"height":100},`
+    + `{"x":100,"y":0,"width":100,"height":100},{"x":200,"y":0,"width":100,"height":100}],`
+    + `"layers":[{"name":"main","keys":[{"label":"a","types":"a","next_layer":0},`
+    + `{"label":"^","changes_next":{"a":"â"},"next_layer":0},`
+    + `{"label":"1","next_layer":1}]},`
+    + `{"name":"numbers","keys":[{"label":"2","types":"2","next_layer":0},`
+    + `{"label":"^","types":"^","next_layer":0},`
+    + `{"label":"1","types":"1","next_layer":0}]}],`
+    + `"characters":[{"text":"a","reachable":true,"taps":[0]},`
+    + `{"text":"2","reachable":true,"taps":[2,0]},`
+    + `{"text":"^","reachable":true,"taps":[2,1]},`
+    + `{"text":"1","reachable":true,"taps":[2,2]},`
+    + `{"text":"â","reachable":true,"taps":[1,0]}],`
+    + `"lists":[{"name":"words.txt","words":[{"word":"â1","line":1,"taps":[1,0,2,2]},`
+    + `{"word":"2^","line":2,"taps":[2,0,2,1]}]}],"untypable":[]}`
+  expect run_on(drawn, "--size 300x100 --json", words: "â1\n2^\n")
+    == CommandResult { stdout: "{expected}\n" }
+}
+
+// ## Lists, and what they lack
 
 test "each word's taps are printed" with scenarios {
   words = """
@@ -64,28 +148,25 @@ test "each word's taps are printed" with scenarios {
     2 of 2 words can be typed.
 
     """
-  with_tool(() => {
-    write_file("one", "\u{feff}Ab\r\n\r\n \ta b\u{a0}")
-    write_file("empty", "")
-    expect run_command("keys one empty -s 120x40")
-      == CommandResult { stdout: "{small_layout}\n{words}" }
-  })
+  run = run_with(
+    [("keys", small_drawing), ("one", "\u{feff}Ab\r\n\r\n \ta b\u{a0}"), ("empty", "")],
+    "keys one empty -s 120x40",
+  )
+  expect run == CommandResult { stdout: "{small_layout}\n{words}" }
 }
 
 test "a list from an older Mac, or two that were joined, has the same words" with scenarios {
   contents = each("ab\rba\r", "\u{feff}ab\r\n\u{feff}ba\r\n", "ab\u{2028}ba")
   words = """
-    Words in one
+    Words in words.txt
       ab                [a][b]
       ba                [b][a]
 
     2 of 2 words can be typed.
 
     """
-  with_tool(() => {
-    write_file("one", contents)
-    expect run_command("keys one -s 120x40") == CommandResult { stdout: "{small_layout}\n{words}" }
-  })
+  expect run_on(small_drawing, "-s 120x40", words: contents)
+    == CommandResult { stdout: "{small_layout}\n{words}" }
 }
 
 test "words and characters that can't be typed are listed, and the exit code is 1" with scenarios {
@@ -106,17 +187,16 @@ test "words and characters that can't be typed are listed, and the exit code is 
     1 of 4 words can be typed.
 
     """
-  with_tool(() => {
-    write_file("one", "Bébé\na\n")
-    write_file("two", "Be\u{301}be\u{301}\nB\u{1b}a\n")
-    expect run_command("keys one two -s 120x40")
-      == CommandResult { exit_code: 1, stdout: "{small_layout}\n{words}" }
-  })
+  run = run_with(
+    [("keys", small_drawing), ("one", "Bébé\na\n"), ("two", "Be\u{301}be\u{301}\nB\u{1b}a\n")],
+    "keys one two -s 120x40",
+  )
+  expect run == CommandResult { exit_code: 1, stdout: "{small_layout}\n{words}" }
 }
 
 test "a missing vowel sign is named, and not each syllable that needs it" with scenarios {
   ending = """
-    Words in words
+    Words in words.txt
       फूल                can't be typed: no key for "\u{0942}"
       तू                 can't be typed: no key for "\u{0942}"
       क्ष                can't be typed: no key for "ष"
@@ -132,133 +212,26 @@ test "a missing vowel sign is named, and not each syllable that needs it" with s
     1 of 5 words can be typed.
 
     """
-  with_tool(() => {
-    write_file("hindi", "key [halant] types \"\u{094d}\"\nlayer main\n[क][फ][ल][त]\n[  halant  ]")
-    write_file("words", "फूल\nतू\nक्ष\nकल\nदूध\n")
-    run = run_command("hindi words -s 300x100")
-    expect run.exit_code == 1 and run.stdout.ends_with(ending)
-  })
+  drawn = "key [halant] types \"\u{094d}\"\nlayer main\n[क][फ][ल][त]\n[  halant  ]"
+  run = run_on(drawn, "-s 300x100", words: "फूल\nतू\nक्ष\nकल\nदूध\n")
+  expect run.exit_code == 1 and run.stdout.ends_with(ending)
 }
 
 test "an unreachable text is listed whole, and a word needs just its missing part" with scenarios {
   ending = `"untypable":[{"text":"´","needed_by":["są´"]},{"text":"ą´","needed_by":[]}]}` + "\n"
-  with_tool(() => {
-    write_file("spare", "key [abc] opens main\nlayer main\n[ą][ s ]\nlayer spare\n[ą\u{301}][abc]")
-    write_file("words", "są\u{301}\nsą\n")
-    run = run_command("spare words -s 300x100 --json")
-    expect run.exit_code == 1 and run.stdout.ends_with(ending.replace("´", "\u{301}"))
-  })
+  drawn = "key [abc] opens main\nlayer main\n[ą][ s ]\nlayer spare\n[ą\u{301}][abc]"
+  run = run_on(drawn, "-s 300x100 --json", words: "są\u{301}\nsą\n")
+  expect run.exit_code == 1 and run.stdout.ends_with(ending.replace("´", "\u{301}"))
 }
 
-test "keys that can't be reached, or not in a word's order, are explained" with scenarios {
-  ending = """
-    Characters
-      "A"  [A]
-      "a"  only after typing something else
-      "Ω"  only on a layer that can't be reached
-
-    Words in words
-      Aa                [A][a]
-      aA                can't be typed: its keys can't be tapped in that order
-
-    Characters that can't be typed
-      "Ω"  U+03A9  needed by 0 words
-
-    1 of 2 words can be typed.
-
-    """
-  with_tool(() => {
-    write_file(
-      "odd",
-      "layer x returns to y\n[A]\nlayer y returns to x\n[a]\nlayer z returns to x\n[Ω]",
-    )
-    write_file("words", "Aa\naA")
-    run = run_command("odd words -s 9x9")
-    expect run.exit_code == 1 and run.stdout.ends_with(ending)
-  })
-}
-
-test "a text with no taps is explained by whether it's an accent's result" with scenarios {
-  drawn = """
-    key [´] changes last "aá eé oó uú"
-    key [q] types "qu"
-    key [Q] types "qú"
-    layer first returns to second
-    [A][ ][ ][ ][ ]
-    layer second returns to first
-    [a][e][é][q][´]
-    layer lost returns to first
-    [Q][ó][ ][ ][ ]
-    """
-  ending = """
-      "é"  only after typing something else
-      "qu"  only after typing something else
-      "qú"  only after typing something else
-      "ó"  can't be made by itself
-      "á"  can't be made by itself
-      "ú"  can't be made by itself
-
-    Characters that can't be typed
-      "ó"  U+00F3  needed by 0 words
-      "ú"  U+00FA  needed by 0 words
-
-    """
-  with_tool(() => {
-    write_file("odd", drawn)
-    run = run_command("odd -s 50x9")
-    expect run.exit_code == 0 and run.stdout.ends_with(ending)
-  })
-}
-
-test "--json writes the same report for a program" with scenarios {
-  expected = `{"width":90,"height":10,"regions":[`
-    + `{"x":0,"y":0,"width":30,"height":10},{"x":30,"y":0,"width":30,"height":10},`
-    + `{"x":60,"y":0,"width":30,"height":10}],"layers":[`
-    + `{"name":"main","keys":[{"label":"a","types":"a","next_layer":0},`
-    + `{"label":"^","next_layer":1},{"label":"<","sends":"undo","next_layer":0}]},`
-    + `{"name":"up","keys":[{"label":"\"","types":"\"","next_layer":0},`
-    + `{"label":"","next_layer":1},{"label":"<","sends":"undo","next_layer":1}]},`
-    + `{"name":"lost","keys":[{"label":"z","types":"z","next_layer":0},`
-    + `{"label":"","next_layer":2},{"label":"","next_layer":2}]}],`
-    + `"characters":[{"text":"a","reachable":true,"taps":[0]},`
-    + `{"text":"\"","reachable":true,"taps":[1,0]},{"text":"z","reachable":false}],`
-    + `"lists":[{"name":"words","words":[{"word":"a\"","line":1,"taps":[0,1,0]},`
-    + `{"word":"ab","line":3,"missing":["b"]}]}],`
-    + `"untypable":[{"text":"b","needed_by":["ab"]},{"text":"z","needed_by":[]}]}`
-  drawn = """
-    key [^] opens up
-    key [<] sends undo
-    layer main
-    [a][^][<]
-    layer up returns to main
-    ["][ ][<]
-    layer lost returns to main
-    [z][ ][ ]
-    """
-  with_tool(() => {
-    write_file("tiny", drawn)
-    write_file("words", "a\"\n\nab\n")
-    expect run_command("tiny words -s 90x10 --json")
-      == CommandResult { exit_code: 1, stdout: "{expected}\n" }
-  })
-}
+// ## Accent keys
 
 test "both reports give an accent key's pairs in their written order" with scenarios {
   kind = each("next", "last")
-  with_tool(() => {
-    write_file("accent", "key [´] changes {kind} \" eé  EÉ\u{a0}aá\"\nlayer main\n[´]")
-    expect run_command("accent -s 9x9").stdout
-      .contains("Layer main\n  [´] changes {kind} \"eé EÉ aá\"\n")
-    expect run_command("accent -s 9x9 --json").stdout
-      .contains(`{"label":"´","changes_` + kind + `":{"e":"é","E":"É","a":"á"},"next_layer":0}`)
-  })
-}
-
-// Runs the command on a drawing and one list.
-fn run_on(drawn: Str, words: Str, options: Str) -> CommandResult {
-  write_file("keys.txt", drawn)
-  write_file("words.txt", words)
-  run_command("keys.txt words.txt {options}")
+  drawn = "key [´] changes {kind} \" eé  EÉ\u{a0}aá\"\nlayer main\n[´]"
+  expect run_on(drawn, "-s 9x9").stdout.contains("Layer main\n  [´] changes {kind} \"eé EÉ aá\"\n")
+  expect run_on(drawn, "-s 9x9 --json").stdout
+    .contains(`{"label":"´","changes_` + kind + `":{"e":"é","E":"É","a":"á"},"next_layer":0}`)
 }
 
 test "an accent is tapped before shift, and a result with no letter is untypable" with scenarios {
@@ -307,10 +280,8 @@ test "an accent is tapped before shift, and a result with no letter is untypable
     3 of 4 words can be typed.
 
     """
-  with_tool(() => {
-    expect run_on(drawn, "Été\nté\nTe\ntè\n", "--size 210x40")
-      == CommandResult { exit_code: 1, stdout: expected }
-  })
+  expect run_on(drawn, "--size 210x40", words: "Été\nté\nTe\ntè\n")
+    == CommandResult { exit_code: 1, stdout: expected }
 }
 
 test "`changes last` can be tapped again and again" with scenarios {
@@ -329,10 +300,8 @@ test "`changes last` can be tapped again and again" with scenarios {
     + `{"text":"ぱ","reachable":true,"taps":[0,1,1]}],"lists":[{"name":"words.txt","words":[`
     + `{"word":"ぱん","line":1,"taps":[0,1,1,2]},{"word":"ばば","line":2,"taps":[0,1,0,1]},`
     + `{"word":"はは","line":3,"taps":[0,0]}]}],"untypable":[]}`
-  with_tool(() => {
-    expect run_on(drawn, "ぱん\nばば\nはは\n", "--size 180x40 --json")
-      == CommandResult { stdout: "{expected}\n" }
-  })
+  expect run_on(drawn, "--size 180x40 --json", words: "ぱん\nばば\nはは\n")
+    == CommandResult { stdout: "{expected}\n" }
 }
 
 test "both kinds of accent combine, and a changed \"qu\" provides no letter alone" with scenarios {
@@ -359,10 +328,8 @@ test "both kinds of accent combine, and a changed \"qu\" provides no letter alon
     + `{"word":"quá","line":2,"taps":[2,0,4]},{"word":"qú","line":3,"taps":[2,4]},`
     + `{"word":"mú","line":4,"missing":["ú"]},{"word":"mâm","line":5,"taps":[1,3,0,1]}]}],`
     + `"untypable":[{"text":"ú","needed_by":["mú"]}]}`
-  with_tool(() => {
-    expect run_on(drawn, "ấm\nquá\nqú\nmú\nmâm\n", "--size 260x40 --json")
-      == CommandResult { exit_code: 1, stdout: "{expected}\n" }
-  })
+  expect run_on(drawn, "--size 260x40 --json", words: "ấm\nquá\nqú\nmú\nmâm\n")
+    == CommandResult { exit_code: 1, stdout: "{expected}\n" }
 }
 
 test "an accent key leads to the layer that typing would" with scenarios {
@@ -406,10 +373,8 @@ test "an accent key leads to the layer that typing would" with scenarios {
     0 of 3 words can be typed.
 
     """
-  with_tool(() => {
-    expect run_on(drawn, "áE\naÉ\nà\n", "--size 100x40")
-      == CommandResult { exit_code: 1, stdout: expected }
-  })
+  expect run_on(drawn, "--size 100x40", words: "áE\naÉ\nà\n")
+    == CommandResult { exit_code: 1, stdout: expected }
 }
 
 test "a tap that changes nothing can be needed, and no word ends with an accent waiting"
@@ -438,10 +403,8 @@ test "a tap that changes nothing can be needed, and no word ends with an accent 
     + `{"word":"áa","line":2,"taps":[0,0,0,0]},{"word":"ôo","line":3,"taps":[1,1]},`
     + `{"word":"ôô","line":4,"missing":["ô"]}]}],`
     + `"untypable":[{"text":"ô","needed_by":["ôô"]}]}`
-  with_tool(() => {
-    expect run_on(drawn, "á\náa\nôo\nôô\n", "--size 110x40 --json")
-      == CommandResult { exit_code: 1, stdout: "{expected}\n" }
-  })
+  expect run_on(drawn, "--size 110x40 --json", words: "á\náa\nôo\nôô\n")
+    == CommandResult { exit_code: 1, stdout: "{expected}\n" }
 }
 
 test "accent keys compete with keys that type the same letter" with scenarios {
@@ -487,22 +450,53 @@ test "accent keys compete with keys that type the same letter" with scenarios {
     4 of 4 words can be typed.
 
     """
-  with_tool(() => {
-    expect run_on(drawn, "é\nóe\nño\nêé\n", "--size 280x40") == CommandResult { stdout: expected }
-  })
+  expect run_on(drawn, "--size 280x40", words: "é\nóe\nño\nêé\n")
+    == CommandResult { stdout: expected }
+}
+
+test "a text with no taps is explained by whether it's an accent's result" with scenarios {
+  drawn = """
+    key [´] changes last "aá eé oó uú"
+    key [q] types "qu"
+    key [Q] types "qú"
+    layer first returns to second
+    [A][ ][ ][ ][ ]
+    layer second returns to first
+    [a][e][é][q][´]
+    layer lost returns to first
+    [Q][ó][ ][ ][ ]
+    """
+  ending = """
+      "é"  only after typing something else
+      "qu"  only after typing something else
+      "qú"  only after typing something else
+      "ó"  can't be made by itself
+      "á"  can't be made by itself
+      "ú"  can't be made by itself
+
+    Characters that can't be typed
+      "ó"  U+00F3  needed by 0 words
+      "ú"  U+00FA  needed by 0 words
+
+    """
+  run = run_on(drawn, "-s 50x9")
+  expect run.exit_code == 0 and run.stdout.ends_with(ending)
 }
 
 test "a drawing with a bad pair is refused at that line" with scenarios {
-  with_tool(() => {
-    expect run_on("layer main\n[ e ][ ´ ]\nkey [´] changes next \"eé aá eè\"\n", "", "-s 100x40")
-      == refusal(`keys.txt:3: "e" begins two pairs`)
-    expect run_on(
-      "key [´] changes last \"eé ąą\u{301}\"\nlayer main\n[ e ][ ´ ]\n",
-      "",
-      "-s 100x40",
-    ) == refusal("keys.txt:1: \"ąą\u{301}\" isn't two code points, a letter and its result")
-  })
+  expect run_on(
+    "layer main\n[ e ][ ´ ]\nkey [´] changes next \"eé aá eè\"\n",
+    "-s 100x40",
+    words: "",
+  ) == refusal(`keys.txt:3: "e" begins two pairs`)
+  expect run_on(
+    "key [´] changes last \"eé ąą\u{301}\"\nlayer main\n[ e ][ ´ ]\n",
+    "-s 100x40",
+    words: "",
+  ) == refusal("keys.txt:1: \"ąą\u{301}\" isn't two code points, a letter and its result")
 }
+
+// ## Combining and invisible characters
 
 test "a pair of combining marks keeps its written order" with scenarios {
   drawn = "key [N] changes last \"\u{64e}\u{64b} \u{64b}\u{64e} á\u{323}\"\n"
@@ -531,51 +525,14 @@ test "a pair of combining marks keeps its written order" with scenarios {
     + "\{\"word\":\"\u{628}\u{64e}\",\"line\":2,\"taps\":[0,1]},"
     + `{"word":"é","line":3,"taps":[3,5]}]}],`
     + "\"untypable\":[\{\"text\":\"\u{323}\",\"needed_by\":[]}]}"
-  with_tool(() => {
-    expect run_on(drawn, "\u{628}\u{64b}\n\u{628}\u{64e}\né\n", "--size 600x100 --json")
-      == CommandResult { stdout: "{expected}\n" }
-  })
+  expect run_on(drawn, "--size 600x100 --json", words: "\u{628}\u{64b}\n\u{628}\u{64e}\né\n")
+    == CommandResult { stdout: "{expected}\n" }
 }
 
 test "a letter that NFC splits doesn't pass for a pair" with scenarios {
   drawn = "key [N] changes last \"\u{95b}\"\nlayer main\n[ ज ][ N ][ a ]\n"
-  with_tool(() => {
-    expect run_on(drawn, "a\n", "--size 300x100")
-      == refusal("keys.txt:1: \"ज\u{93c}\" isn't two code points, a letter and its result")
-  })
-}
-
-test "a shift key that's only defined for another layer is refused" with scenarios {
-  drawn = "layer main\n[a][⇧]\nkey [⇧] opens shift\nlayer shift returns to main\n[A][⇧]\n"
-  with_tool(() => {
-    expect run_on(drawn, "a\n", "--size 300x100") == refusal(
-      "keys.txt:5:4: [⇧] needs a `key` line, since line 3 only defines it for another layer"
-    )
-  })
-}
-
-test "a layer key's label can be told to type, and an accent key's needn't be" with scenarios {
-  drawn = "layer main\n[a][^][1]\nkey [1] opens numbers\nkey [^] changes next \"aâ\"\n"
-    + "layer numbers returns to main\n[2][^][1]\nkey [1] types \"1\"\n"
-  expected = `{"width":300,"height":100,"regions":[{"x":0,"y":0,"width":100,"height":100},`
-    + `{"x":100,"y":0,"width":100,"height":100},{"x":200,"y":0,"width":100,"height":100}],`
-    + `"layers":[{"name":"main","keys":[{"label":"a","types":"a","next_layer":0},`
-    + `{"label":"^","changes_next":{"a":"â"},"next_layer":0},`
-    + `{"label":"1","next_layer":1}]},`
-    + `{"name":"numbers","keys":[{"label":"2","types":"2","next_layer":0},`
-    + `{"label":"^","types":"^","next_layer":0},`
-    + `{"label":"1","types":"1","next_layer":0}]}],`
-    + `"characters":[{"text":"a","reachable":true,"taps":[0]},`
-    + `{"text":"2","reachable":true,"taps":[2,0]},`
-    + `{"text":"^","reachable":true,"taps":[2,1]},`
-    + `{"text":"1","reachable":true,"taps":[2,2]},`
-    + `{"text":"â","reachable":true,"taps":[1,0]}],`
-    + `"lists":[{"name":"words.txt","words":[{"word":"â1","line":1,"taps":[1,0,2,2]},`
-    + `{"word":"2^","line":2,"taps":[2,0,2,1]}]}],"untypable":[]}`
-  with_tool(() => {
-    expect run_on(drawn, "â1\n2^\n", "--size 300x100 --json")
-      == CommandResult { stdout: "{expected}\n" }
-  })
+  expect run_on(drawn, "--size 300x100", words: "a\n")
+    == refusal("keys.txt:1: \"ज\u{93c}\" isn't two code points, a letter and its result")
 }
 
 test "a vowel sign that's drawn on a dotted circle types just the sign" with scenarios {
@@ -603,9 +560,7 @@ test "a vowel sign that's drawn on a dotted circle types just the sign" with sce
     1 of 1 word can be typed.
 
     """
-  with_tool(() => {
-    expect run_on(drawn, "फ\u{942}ल\n", "--size 400x100") == CommandResult { stdout: expected }
-  })
+  expect run_on(drawn, "--size 400x100", words: "फ\u{942}ल\n") == CommandResult { stdout: expected }
 }
 
 test "a list's direction marks are dropped, and a joiner stays" with scenarios {
@@ -623,22 +578,18 @@ test "a list's direction marks are dropped, and a joiner stays" with scenarios {
     + `{"word":"é","line":4,"taps":[2]},`
     + "\{\"word\":\"\u{628}~\u{627}\",\"line\":5,\"missing\":[\"~\"]}]}],"
     + "\"untypable\":[\{\"text\":\"~\",\"needed_by\":[\"\u{628}~\u{627}\"]}]}"
-  with_tool(() => {
-    expect run_on(
-      drawn,
-      "\u{200f}\u{628}\u{627}\u{628}\n\u{200f}\n\u{202b} \u{628}\u{61c}\u{627} \u{202c}\ne\u{200e}\u{301}\n\u{628}\u{200c}\u{627}\n",
-      "--size 300x100 --json",
-    ) == CommandResult { exit_code: 1, stdout: "{expected}\n".replace("~", "\u{200c}") }
-  })
+  expect run_on(
+    drawn,
+    "--size 300x100 --json",
+    words: "\u{200f}\u{628}\u{627}\u{628}\n\u{200f}\n\u{202b} \u{628}\u{61c}\u{627} \u{202c}\ne\u{200e}\u{301}\n\u{628}\u{200c}\u{627}\n",
+  ) == CommandResult { exit_code: 1, stdout: "{expected}\n".replace("~", "\u{200c}") }
 }
 
 test "a remark after a zero-width space is refused" with scenarios {
   message = "keys.txt:1: expected `key [LABEL]`, and then `types \"TEXT\"`, "
     + "`changes next \"PAIRS\"`, `changes last \"PAIRS\"`, `opens LAYER` or `sends COMMAND`"
   drawn = "key [c] types \".com\"\u{200b} # was \".org\"\nlayer main\n[a][c]\n"
-  with_tool(() => {
-    expect run_on(drawn, "a\n", "--size 300x100") == refusal(message)
-  })
+  expect run_on(drawn, "--size 300x100", words: "a\n") == refusal(message)
 }
 
 test "a zero-width space is a space outside a key's quotes, and is typed inside them"
@@ -654,92 +605,15 @@ test "a zero-width space is a space outside a key's quotes, and is typed inside 
     + `{"text":"~","reachable":true,"taps":[2]}],`
     + `"lists":[{"name":"words.txt","words":[{"word":"a","line":1,"taps":[0]}]}],`
     + `"untypable":[]}`
-  with_tool(() => {
-    expect run_on(drawn, "a\n", "--size 300x100 --json")
-      == CommandResult { stdout: "{expected}\n".replace("~", "\u{200b}") }
-  })
+  expect run_on(drawn, "--size 300x100 --json", words: "a\n")
+    == CommandResult { stdout: "{expected}\n".replace("~", "\u{200b}") }
 }
 
-const school_drawing: [u8] = embed "../examples/school.txt"
-const class_list: [u8] = embed "../examples/class-4.txt"
+// ## Widening narrow keys
 
-test "the example in README.md gives the taps that it shows" with scenarios {
-  ending = """
-    Words in class
-      because           [b][e][c][a][u][s][e]
-      Monday            [⇧][M][o][n][d][a][y]
-      don't             [d][o][n]['][t]
-      ice cream         [i][c][e][space][c][r][e][a][m]
-      café              [c][a][f][áé][é]
-      garçon            [g][a][r][áé][ç][o][n]
-      mañana            [m][a][áé][ñ][a][n][a]
-      ¿Qué?             [123][¿][abc][⇧][Q][u][áé][é][123][?]
-      1066              [123][1][0][6][6]
-      sœur              can't be typed: no key for "œ"
-
-    Characters that can't be typed
-      "œ"  U+0153  needed by 1 word
-
-    9 of 10 words can be typed.
-
-    """
-  with_tool(() => {
-    write_file("school", school_drawing)
-    write_file("class", class_list)
-    run = run_command("school class --size 1000x320")
-    expect run.exit_code == 1 and run.stdout.ends_with(ending)
-  })
-}
-
-test "the example keyboard's accent keys make letters that have no key" with scenarios {
-  ending = """
-    Words in words.txt
-      École             [áé][´][⇧][E][c][o][l][e]
-      août              [a][o][áé][^][u][t]
-      Ángel             [áé][´][⇧][A][n][g][e][l]
-
-    3 of 3 words can be typed.
-
-    """
-  with_tool(() => {
-    run = run_on(school_drawing.utf8_lossy(), "École\naoût\nÁngel", "--size 1000x320")
-    expect run.exit_code == 0 and run.stdout.ends_with(ending)
-  })
-}
-
-test "a list that can't be read isn't skipped" with scenarios {
-  with_tool(() => {
-    expect run_command("keys missing -s 120x40") == refusal("missing: no such file or folder")
-  })
-}
-
-test "a drawing that can't be used is refused, and nothing is printed" with scenarios {
-  with_tool(() => {
-    write_file("trap", "key [^] opens up\nlayer main\n[a][^]\nlayer up\n[A][^]\n")
-    write_file("stray", "layer main\n[a] b\n")
-    write_file("latin1", concat(["layer main\n[", [u8(0xe9)], "]"]))
-    expect run_command("trap -s 9x9") == refusal("trap:4: layer up has no way back to layer main")
-    expect run_command("stray -s 9x9") == refusal("stray:2:5: only spaces can come between keys")
-    expect run_command("latin1 -s 9x9") == refusal("latin1: it isn't UTF-8 text")
-    expect run_command("missing -s 9x9") == refusal("missing: no such file or folder")
-    expect run_command("keys -s 2x9") == refusal("2x9 is too small: [a] would get no pixels")
-  })
-}
-
-test "a size has to be two whole numbers above zero" with scenarios {
-  size =
-    each("0x9", "9x0", "9", "9x", "x9", "9x-9", "+9x9", "9x9x9", "1.5x9", "9223372036854775808x9")
-  with_tool(() => {
-    run = run_command("keys --size {size}")
-    expect run.exit_code == 2 and run.stdout == "" and run.stderr.contains("such as 1024x320")
-  })
-}
+const comma_drawing = "layer main\n[  a  ]   [,]   [  b  ]\n"
 
 test "--min-width widens a narrow key in the text report" with scenarios {
-  drawn = """
-    layer main
-    [  a  ]   [,]   [  b  ]
-    """
   expected = """
     Touch regions in 230x60 pixels
     key    x  y  width  height  main
@@ -761,17 +635,11 @@ test "--min-width widens a narrow key in the text report" with scenarios {
     2 of 2 words can be typed.
 
     """
-  with_tool(() => {
-    expect run_on(drawn, "a,b\nba\n", "--size 230x60 --min-width 45")
-      == CommandResult { stdout: expected }
-  })
+  expect run_on(comma_drawing, "--size 230x60 --min-width 45", words: "a,b\nba\n")
+    == CommandResult { stdout: expected }
 }
 
 test "--min-width widens a narrow key in the JSON" with scenarios {
-  drawn = """
-    layer main
-    [  a  ]   [,]   [  b  ]
-    """
   expected = `{"width":230,"height":60,"regions":[{"x":0,"y":0,"width":70,"height":60},`
     + `{"x":80,"y":0,"width":70,"height":60},`
     + `{"x":160,"y":0,"width":70,"height":60}],"layers":[{"name":"main","keys":[`
@@ -780,10 +648,8 @@ test "--min-width widens a narrow key in the JSON" with scenarios {
     + `{"text":"a","reachable":true,"taps":[0]},{"text":",","reachable":true,"taps":[1]},`
     + `{"text":"b","reachable":true,"taps":[2]}],"lists":[{"name":"words.txt","words":[`
     + `{"word":"a,b","line":1,"taps":[0,1,2]}]}],"untypable":[]}`
-  with_tool(() => {
-    expect run_on(drawn, "a,b\n", "--size 230x60 --min-width 70 --json")
-      == CommandResult { stdout: "{expected}\n" }
-  })
+  expect run_on(comma_drawing, "--size 230x60 --min-width 70 --json", words: "a,b\n")
+    == CommandResult { stdout: "{expected}\n" }
 }
 
 test "keys that are just wide enough stay as they are" with scenarios {
@@ -799,10 +665,8 @@ test "keys that are just wide enough stay as they are" with scenarios {
     + `{"text":"a","reachable":true,"taps":[0]},{"text":"b","reachable":true,"taps":[1]},`
     + `{"text":"c","reachable":true,"taps":[2]}],"lists":[{"name":"words.txt","words":[`
     + `{"word":"cab","line":1,"taps":[2,0,1]}]}],"untypable":[]}`
-  with_tool(() => {
-    expect run_on(drawn, "cab\n", "--size 130x50 --min-width 30 --json")
-      == CommandResult { stdout: "{expected}\n" }
-  })
+  expect run_on(drawn, "--size 130x50 --min-width 30 --json", words: "cab\n")
+    == CommandResult { stdout: "{expected}\n" }
 }
 
 test "every kind of key is widened, and the layers share the regions" with scenarios {
@@ -862,10 +726,8 @@ test "every kind of key is widened, and the layers share the regions" with scena
     2 of 3 words can be typed.
 
     """
-  with_tool(() => {
-    expect run_on(drawn, "L'été\nÉté!\nlit\n", "--size 280x101 --min-width 44")
-      == CommandResult { exit_code: 1, stdout: expected }
-  })
+  expect run_on(drawn, "--size 280x101 --min-width 44", words: "L'été\nÉté!\nlit\n")
+    == CommandResult { exit_code: 1, stdout: expected }
 }
 
 test "rounding may leave only one of two like keys too narrow" with scenarios {
@@ -884,10 +746,8 @@ test "rounding may leave only one of two like keys too narrow" with scenarios {
     + `{"text":"c","reachable":true,"taps":[2]},`
     + `{"text":"d","reachable":true,"taps":[3]}],"lists":[{"name":"words.txt","words":[`
     + `{"word":"cd","line":1,"taps":[2,3]}]}],"untypable":[]}`
-  with_tool(() => {
-    expect run_on(drawn, "cd\n", "--size 100x40 --min-width 17 --json")
-      == CommandResult { stdout: "{expected}\n" }
-  })
+  expect run_on(drawn, "--size 100x40 --min-width 17 --json", words: "cd\n")
+    == CommandResult { stdout: "{expected}\n" }
 }
 
 test "an accent key is widened under the keys of another row" with scenarios {
@@ -908,47 +768,109 @@ test "an accent key is widened under the keys of another row" with scenarios {
     + `{"text":"が","reachable":true,"taps":[0,2]},`
     + `{"text":"ぎ","reachable":true,"taps":[1,2]}],"lists":[{"name":"words.txt","words":[`
     + `{"word":"かぎ","line":1,"taps":[0,1,2]}]}],"untypable":[]}`
-  with_tool(() => {
-    expect run_on(drawn, "かぎ\n", "--size 160x90 --min-width 75 --json")
-      == CommandResult { stdout: "{expected}\n" }
-  })
+  expect run_on(drawn, "--size 160x90 --min-width 75 --json", words: "かぎ\n")
+    == CommandResult { stdout: "{expected}\n" }
 }
-
-const comma_drawing = "layer main\n[  a  ]   [,]   [  b  ]\n"
 
 test "a minimum width has to be a whole number above zero" with scenarios {
   value =
     each(" 0", " -5", " +45", " 4.5", " 4_5", " 0x2d", " 45px", " 9223372036854775808", "=", "")
-  with_tool(() => {
-    write_file("comma", comma_drawing)
-    run = run_command("comma --size 230x60 --min-width{value}")
-    expect run.exit_code == 2 and run.stdout == "" and run.stderr.lines()[0].contains("--min-width")
-  })
+  run = run_on(comma_drawing, "--size 230x60 --min-width{value}")
+  expect run.exit_code == 2 and run.stdout == "" and run.stderr.lines()[0].contains("--min-width")
 }
 
 test "a size that's too small is refused before any key is widened" with scenarios {
   min_width = each(1, 45)
-  with_tool(() => {
-    write_file("comma", comma_drawing)
-    expect run_command("comma --size 5x60 --min-width {min_width}")
-      == refusal("5x60 is too small: [,] would get no pixels")
-  })
+  expect run_on(comma_drawing, "--size 5x60 --min-width {min_width}")
+    == refusal("5x60 is too small: [,] would get no pixels")
 }
 
 test "a minimum width is refused if a key has no room for it" with scenarios {
   format = each("", " --json")
-  with_tool(() => {
-    expect run_command("keys -s 120x40 --min-width 31{format}")
-      == refusal("--min-width 31 is too wide for 120x40: key 3 [^] would overlap key 4 [sp]")
-    expect run_on(comma_drawing, "", "-s 230x60 --min-width 71{format}")
-      == refusal("--min-width 71 is too wide for 230x60: key 2 [b] would go outside the keyboard")
-  })
+  expect run_on(small_drawing, "-s 120x40 --min-width 31{format}")
+    == refusal("--min-width 31 is too wide for 120x40: key 3 [^] would overlap key 4 [sp]")
+  expect run_on(comma_drawing, "-s 230x60 --min-width 71{format}", words: "")
+    == refusal("--min-width 71 is too wide for 230x60: key 2 [b] would go outside the keyboard")
+}
+
+// ## Other refusals
+
+test "a drawing that can't be used is refused, and nothing is printed" with scenarios {
+  expect run_on("key [^] opens up\nlayer main\n[a][^]\nlayer up\n[A][^]\n", "-s 9x9")
+    == refusal("keys.txt:4: layer up has no way back to layer main")
+  expect run_with([("stray", "layer main\n[a] b\n")], "stray -s 9x9")
+    == refusal("stray:2:5: only spaces can come between keys")
+  expect run_on(concat(["layer main\n[", [u8(0xe9)], "]"]), "-s 9x9")
+    == refusal("keys.txt: it isn't UTF-8 text")
+  expect run_with([], "missing -s 9x9") == refusal("missing: no such file or folder")
+  expect run_on(small_drawing, "-s 2x9") == refusal("2x9 is too small: [a] would get no pixels")
+}
+
+test "a shift key that's only defined for another layer is refused" with scenarios {
+  drawn = "layer main\n[a][⇧]\nkey [⇧] opens shift\nlayer shift returns to main\n[A][⇧]\n"
+  expect run_on(drawn, "--size 300x100", words: "a\n") == refusal(
+    "keys.txt:5:4: [⇧] needs a `key` line, since line 3 only defines it for another layer"
+  )
+}
+
+test "a list that can't be read isn't skipped" with scenarios {
+  expect run_on(small_drawing, "missing -s 120x40") == refusal("missing: no such file or folder")
+}
+
+test "a size has to be two whole numbers above zero" with scenarios {
+  size =
+    each("0x9", "9x0", "9", "9x", "x9", "9x-9", "+9x9", "9x9x9", "1.5x9", "9223372036854775808x9")
+  run = run_on(small_drawing, "--size {size}")
+  expect run.exit_code == 2 and run.stdout == "" and run.stderr.contains("such as 1024x320")
 }
 
 test "lost output isn't taken for success" with scenarios {
-  with_tool(() => {
-    process = start_command("keys -s 120x40")
+  scenarios.run(main, autostart: false, files: [("keys.txt", small_drawing)], () => {
+    process = start_command("keys.txt -s 120x40")
     process.close_output()
     expect process.wait_for_exit(1m) == 3
   })
+}
+
+// ## The examples
+
+const school_drawing: Str = embed "../examples/school.txt"
+const class_list: Str = embed "../examples/class-4.txt"
+
+test "the example in README.md gives the taps that it shows" with scenarios {
+  ending = """
+    Words in words.txt
+      because           [b][e][c][a][u][s][e]
+      Monday            [⇧][M][o][n][d][a][y]
+      don't             [d][o][n]['][t]
+      ice cream         [i][c][e][space][c][r][e][a][m]
+      café              [c][a][f][áé][é]
+      garçon            [g][a][r][áé][ç][o][n]
+      mañana            [m][a][áé][ñ][a][n][a]
+      ¿Qué?             [123][¿][abc][⇧][Q][u][áé][é][123][?]
+      1066              [123][1][0][6][6]
+      sœur              can't be typed: no key for "œ"
+
+    Characters that can't be typed
+      "œ"  U+0153  needed by 1 word
+
+    9 of 10 words can be typed.
+
+    """
+  run = run_on(school_drawing, "--size 1000x320", words: class_list)
+  expect run.exit_code == 1 and run.stdout.ends_with(ending)
+}
+
+test "the example keyboard's accent keys make letters that have no key" with scenarios {
+  ending = """
+    Words in words.txt
+      École             [áé][´][⇧][E][c][o][l][e]
+      août              [a][o][áé][^][u][t]
+      Ángel             [áé][´][⇧][A][n][g][e][l]
+
+    3 of 3 words can be typed.
+
+    """
+  run = run_on(school_drawing, "--size 1000x320", words: "École\naoût\nÁngel")
+  expect run.exit_code == 0 and run.stdout.ends_with(ending)
 }
