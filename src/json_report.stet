@@ -5,7 +5,7 @@ import ./keyboard { Key, Keyboard, Pairs, next_layer }
 import ./regions { Region }
 import ./report { Report, Word }
 
-data Document is Json {
+pub data Document is Json {
   width: Int,
   height: Int,
   regions: List<Region>,
@@ -15,10 +15,10 @@ data Document is Json {
   untypable: List<UntypableEntry>,
 }
 
-data LayerEntry { name: Text, keys: List<KeyEntry> }
+pub data LayerEntry { name: Text, keys: List<KeyEntry> }
 
 // Every key says which layer comes next, so a tablet needs no rules of its own about shift keys.
-data KeyEntry {
+pub data KeyEntry {
   label: Text,
   types: Text?,
   changes_next: Map<Text, Text>?,
@@ -27,10 +27,10 @@ data KeyEntry {
   next_layer: Size,
 }
 
-data CharacterEntry { text: Text, reachable: Bool, taps: List<Int>? }
-data ListEntry { name: Text, words: List<WordEntry> }
-data WordEntry { word: Text, line: Int, taps: List<Int>?, missing: List<Text>? }
-data UntypableEntry { text: Text, needed_by: List<Text> }
+pub data CharacterEntry { text: Text, reachable: Bool, taps: List<Int>? }
+pub data ListEntry { name: Text, words: List<WordEntry> }
+pub data WordEntry { word: Text, line: Int, taps: List<Int>?, missing: List<Text>? }
+pub data UntypableEntry { text: Text, needed_by: List<Text> }
 
 pub fn write(report: Report) -> Text {
   document = Document {

@@ -1,5 +1,10 @@
-// These tests run the real main on a simulated machine.
-import server/scenarios { CommandResult, run_command, start_command, write_file }
+// These tests run the real main on a simulated machine. Where a report is long, a test shows the
+// values that it's about, and then compares all of it with a file in golden/.
+import json
+import server/scenarios { CommandResult, run_command, start_command }
+import ./json_report { Document, KeyEntry, WordEntry }
+
+const golden_reports = embed "golden/"
 
 // Runs the command on a new machine that has just these files.
 fn run_with(files: [(Str, [u8])], arguments: Str) -> CommandResult {
@@ -16,6 +21,31 @@ fn run_on(drawn: [u8], options: Str, words: Str? = none) -> CommandResult {
 
 fn refusal(message: Str) -> CommandResult {
   CommandResult { exit_code: 2, stderr: "keydraw: {message}\n" }
+}
+
+// The run that prints just this report. JSON is printed on one line, but is stored on many.
+fn golden(name: Str, exit_code: Int = 0) -> CommandResult {
+  file = golden_reports.first_where(each => each.0 == name) else panic("there's no such report")
+  stored = file.1.utf8_lossy()
+  if not name.ends_with(".json") { return CommandResult { exit_code, stdout: stored } }
+  CommandResult { exit_code, stdout: stored.lines().map(line => line.trim()).join("") + "\n" }
+}
+
+fn document_of(run: CommandResult) -> Document { json.decode<Document>(run.stdout) }
+
+fn word_in(run: CommandResult, word: Str) -> WordEntry {
+  document_of(run).lists[0].words.first_where(entry => entry.word == word)
+    else panic("the list has no such word")
+}
+
+fn key_in(run: CommandResult, label: Str, layer: Size = 0) -> KeyEntry {
+  document_of(run).layers[layer].keys.first_where(key => key.label == label)
+    else panic("the layer has no such key")
+}
+
+// Each region's x and width.
+fn spans_in(run: CommandResult) -> List<(Int, Int)> {
+  document_of(run).regions.map(region => (region.x, region.width))
 }
 
 // ## The layout and its layers
@@ -63,20 +93,6 @@ test "the layout is printed" with scenarios {
 }
 
 test "--json writes the same report for a program" with scenarios {
-  expected = `{"width":90,"height":10,"regions":[`
-    + `{"x":0,"y":0,"width":30,"height":10},{"x":30,"y":0,"width":30,"height":10},`
-    + `{"x":60,"y":0,"width":30,"height":10}],"layers":[`
-    + `{"name":"main","keys":[{"label":"a","types":"a","next_layer":0},`
-    + `{"label":"^","next_layer":1},{"label":"<","sends":"undo","next_layer":0}]},`
-    + `{"name":"up","keys":[{"label":"\"","types":"\"","next_layer":0},`
-    + `{"label":"","next_layer":1},{"label":"<","sends":"undo","next_layer":1}]},`
-    + `{"name":"lost","keys":[{"label":"z","types":"z","next_layer":0},`
-    + `{"label":"","next_layer":2},{"label":"","next_layer":2}]}],`
-    + `"characters":[{"text":"a","reachable":true,"taps":[0]},`
-    + `{"text":"\"","reachable":true,"taps":[1,0]},{"text":"z","reachable":false}],`
-    + `"lists":[{"name":"words.txt","words":[{"word":"a\"","line":1,"taps":[0,1,0]},`
-    + `{"word":"ab","line":3,"missing":["b"]}]}],`
-    + `"untypable":[{"text":"b","needed_by":["ab"]},{"text":"z","needed_by":[]}]}`
   drawn = """
     key [^] opens up
     key [<] sends undo
@@ -87,8 +103,10 @@ test "--json writes the same report for a program" with scenarios {
     layer lost returns to main
     [z][ ][ ]
     """
-  expect run_on(drawn, "-s 90x10 --json", words: "a\"\n\nab\n")
-    == CommandResult { exit_code: 1, stdout: "{expected}\n" }
+  run = run_on(drawn, "-s 90x10 --json", words: "a\"\n\nab\n")
+  expect word_in(run, "a\"").taps == [0, 1, 0]
+  expect word_in(run, "ab").missing == ["b"]
+  expect run == golden("three_layers.json", exit_code: 1)
 }
 
 test "keys that can't be reached, or not in a word's order, are explained" with scenarios {
@@ -114,25 +132,19 @@ test "keys that can't be reached, or not in a word's order, are explained" with 
 }
 
 test "a layer key's label can be told to type, and an accent key's needn't be" with scenarios {
-  drawn = "layer main\n[a][^][1]\nkey [1] opens numbers\nkey [^] changes next \"aâ\"\n"
-    + "layer numbers returns to main\n[2][^][1]\nkey [1] types \"1\"\n"
-  expected = `{"width":300,"height":100,"regions":[{"x":0,"y":0,"width":100,"height":100},`
-    + `{"x":100,"y":0,"width":100,"height":100},{"x":200,"y":0,"width":100,"height":100}],`
-    + `"layers":[{"name":"main","keys":[{"label":"a","types":"a","next_layer":0},`
-    + `{"label":"^","changes_next":{"a":"â"},"next_layer":0},`
-    + `{"label":"1","next_layer":1}]},`
-    + `{"name":"numbers","keys":[{"label":"2","types":"2","next_layer":0},`
-    + `{"label":"^","types":"^","next_layer":0},`
-    + `{"label":"1","types":"1","next_layer":0}]}],`
-    + `"characters":[{"text":"a","reachable":true,"taps":[0]},`
-    + `{"text":"2","reachable":true,"taps":[2,0]},`
-    + `{"text":"^","reachable":true,"taps":[2,1]},`
-    + `{"text":"1","reachable":true,"taps":[2,2]},`
-    + `{"text":"â","reachable":true,"taps":[1,0]}],`
-    + `"lists":[{"name":"words.txt","words":[{"word":"â1","line":1,"taps":[1,0,2,2]},`
-    + `{"word":"2^","line":2,"taps":[2,0,2,1]}]}],"untypable":[]}`
-  expect run_on(drawn, "--size 300x100 --json", words: "â1\n2^\n")
-    == CommandResult { stdout: "{expected}\n" }
+  drawn = """
+    layer main
+    [a][^][1]
+    key [1] opens numbers
+    key [^] changes next "aâ"
+    layer numbers returns to main
+    [2][^][1]
+    key [1] types "1"
+    """
+  run = run_on(drawn, "--size 300x100 --json", words: "â1\n2^\n")
+  expect key_in(run, "1", layer: 1).types == "1"
+  expect key_in(run, "^", layer: 1).types == "^"
+  expect run == golden("label_told_to_type.json")
 }
 
 // ## Lists, and what they lack
@@ -218,10 +230,11 @@ test "a missing vowel sign is named, and not each syllable that needs it" with s
 }
 
 test "an unreachable text is listed whole, and a word needs just its missing part" with scenarios {
-  ending = `"untypable":[{"text":"´","needed_by":["są´"]},{"text":"ą´","needed_by":[]}]}` + "\n"
   drawn = "key [abc] opens main\nlayer main\n[ą][ s ]\nlayer spare\n[ą\u{301}][abc]"
   run = run_on(drawn, "-s 300x100 --json", words: "są\u{301}\nsą\n")
-  expect run.exit_code == 1 and run.stdout.ends_with(ending.replace("´", "\u{301}"))
+  expect document_of(run).untypable.map(entry => copy entry.text) == ["\u{301}", "ą\u{301}"]
+  expect word_in(run, "są\u{301}").missing == ["\u{301}"]
+  expect run == golden("unreachable_text.json", exit_code: 1)
 }
 
 // ## Accent keys
@@ -290,18 +303,9 @@ test "`changes last` can be tapped again and again" with scenarios {
     [ は ][ ゛ ][ ん ]
     key [゛] changes last "はば ばぱ ぱは"
     """
-  expected = `{"width":180,"height":40,"regions":[{"x":0,"y":0,"width":60,"height":40},`
-    + `{"x":60,"y":0,"width":60,"height":40},{"x":120,"y":0,"width":60,"height":40}],`
-    + `"layers":[{"name":"main","keys":[{"label":"は","types":"は","next_layer":0},`
-    + `{"label":"゛","changes_last":{"は":"ば","ば":"ぱ","ぱ":"は"},"next_layer":0},`
-    + `{"label":"ん","types":"ん","next_layer":0}]}],"characters":[`
-    + `{"text":"は","reachable":true,"taps":[0]},{"text":"ん","reachable":true,"taps":[2]},`
-    + `{"text":"ば","reachable":true,"taps":[0,1]},`
-    + `{"text":"ぱ","reachable":true,"taps":[0,1,1]}],"lists":[{"name":"words.txt","words":[`
-    + `{"word":"ぱん","line":1,"taps":[0,1,1,2]},{"word":"ばば","line":2,"taps":[0,1,0,1]},`
-    + `{"word":"はは","line":3,"taps":[0,0]}]}],"untypable":[]}`
-  expect run_on(drawn, "--size 180x40 --json", words: "ぱん\nばば\nはは\n")
-    == CommandResult { stdout: "{expected}\n" }
+  run = run_on(drawn, "--size 180x40 --json", words: "ぱん\nばば\nはは\n")
+  expect word_in(run, "ぱん").taps == [0, 1, 1, 2]
+  expect run == golden("changes_last_again.json")
 }
 
 test "both kinds of accent combine, and a changed \"qu\" provides no letter alone" with scenarios {
@@ -312,24 +316,11 @@ test "both kinds of accent combine, and a changed \"qu\" provides no letter alon
     layer main
     [ a ][ m ][ qu ][ ^ ][ ´ ]
     """
-  expected = `{"width":260,"height":40,"regions":[{"x":0,"y":0,"width":50,"height":40},`
-    + `{"x":50,"y":0,"width":50,"height":40},{"x":100,"y":0,"width":60,"height":40},`
-    + `{"x":160,"y":0,"width":50,"height":40},{"x":210,"y":0,"width":50,"height":40}],`
-    + `"layers":[{"name":"main","keys":[{"label":"a","types":"a","next_layer":0},`
-    + `{"label":"m","types":"m","next_layer":0},{"label":"qu","types":"qu","next_layer":0},`
-    + `{"label":"^","changes_next":{"a":"â"},"next_layer":0},`
-    + `{"label":"´","changes_last":{"a":"á","â":"ấ","u":"ú"},"next_layer":0}]}],`
-    + `"characters":[{"text":"a","reachable":true,"taps":[0]},`
-    + `{"text":"m","reachable":true,"taps":[1]},{"text":"qu","reachable":true,"taps":[2]},`
-    + `{"text":"â","reachable":true,"taps":[3,0]},`
-    + `{"text":"á","reachable":true,"taps":[0,4]},`
-    + `{"text":"ấ","reachable":true,"taps":[3,0,4]},{"text":"ú","reachable":false}],`
-    + `"lists":[{"name":"words.txt","words":[{"word":"ấm","line":1,"taps":[3,0,4,1]},`
-    + `{"word":"quá","line":2,"taps":[2,0,4]},{"word":"qú","line":3,"taps":[2,4]},`
-    + `{"word":"mú","line":4,"missing":["ú"]},{"word":"mâm","line":5,"taps":[1,3,0,1]}]}],`
-    + `"untypable":[{"text":"ú","needed_by":["mú"]}]}`
-  expect run_on(drawn, "--size 260x40 --json", words: "ấm\nquá\nqú\nmú\nmâm\n")
-    == CommandResult { exit_code: 1, stdout: "{expected}\n" }
+  run = run_on(drawn, "--size 260x40 --json", words: "ấm\nquá\nqú\nmú\nmâm\n")
+  expect word_in(run, "ấm").taps == [3, 0, 4, 1]
+  expect word_in(run, "qú").taps == [2, 4]
+  expect word_in(run, "mú").missing == ["ú"]
+  expect run == golden("both_accents.json", exit_code: 1)
 }
 
 test "an accent key leads to the layer that typing would" with scenarios {
@@ -390,21 +381,10 @@ test "a tap that changes nothing can be needed, and no word ends with an accent 
     layer tones returns to main
     [ ´ ][    ]
     """
-  expected = `{"width":110,"height":40,"regions":[{"x":0,"y":0,"width":50,"height":40},`
-    + `{"x":50,"y":0,"width":60,"height":40}],"layers":[{"name":"main","keys":[`
-    + `{"label":"a","types":"a","next_layer":1},{"label":"^","changes_next":{"o":"ô"},`
-    + `"next_layer":1}]},{"name":"letters","keys":[{"label":"^","changes_next":{"o":"ô"},`
-    + `"next_layer":2},{"label":"oo","types":"oo","next_layer":2}]},`
-    + `{"name":"tones","keys":[{"label":"´","changes_last":{"a":"á"},"next_layer":0},`
-    + `{"label":"","next_layer":2}]}],"characters":[`
-    + `{"text":"a","reachable":true,"taps":[0]},{"text":"oo","reachable":true},`
-    + `{"text":"ô","reachable":false},{"text":"á","reachable":true}],"lists":[`
-    + `{"name":"words.txt","words":[{"word":"á","line":1,"missing":[]},`
-    + `{"word":"áa","line":2,"taps":[0,0,0,0]},{"word":"ôo","line":3,"taps":[1,1]},`
-    + `{"word":"ôô","line":4,"missing":["ô"]}]}],`
-    + `"untypable":[{"text":"ô","needed_by":["ôô"]}]}`
-  expect run_on(drawn, "--size 110x40 --json", words: "á\náa\nôo\nôô\n")
-    == CommandResult { exit_code: 1, stdout: "{expected}\n" }
+  run = run_on(drawn, "--size 110x40 --json", words: "á\náa\nôo\nôô\n")
+  expect word_in(run, "áa").taps == [0, 0, 0, 0]  // [a][^][´][a]
+  expect word_in(run, "á").taps is none
+  expect run == golden("tap_that_changes_nothing.json", exit_code: 1)
 }
 
 test "accent keys compete with keys that type the same letter" with scenarios {
@@ -499,34 +479,16 @@ test "a drawing with a bad pair is refused at that line" with scenarios {
 // ## Combining and invisible characters
 
 test "a pair of combining marks keeps its written order" with scenarios {
-  drawn = "key [N] changes last \"\u{64e}\u{64b} \u{64b}\u{64e} á\u{323}\"\n"
-    + "key [Q] changes next \"\u{5b8}\u{5b7} ee\u{301}\"\nlayer main\n"
-    + "[ \u{628} ][  \u{64e} ][ N ][ Q ][  \u{5b8} ][ e ]\n"
-  expected = `{"width":600,"height":100,"regions":[{"x":0,"y":0,"width":100,"height":100},`
-    + `{"x":100,"y":0,"width":100,"height":100},{"x":200,"y":0,"width":100,"height":100},`
-    + `{"x":300,"y":0,"width":100,"height":100},{"x":400,"y":0,"width":100,"height":100},`
-    + `{"x":500,"y":0,"width":100,"height":100}],`
-    + "\"layers\":[\{\"name\":\"main\",\"keys\":[\{\"label\":\"\u{628}\",\"types\":\"\u{628}\",\"next_layer\":0},"
-    + "\{\"label\":\"\u{64e}\",\"types\":\"\u{64e}\",\"next_layer\":0},"
-    + "\{\"label\":\"N\",\"changes_last\":\{\"\u{64e}\":\"\u{64b}\",\"\u{64b}\":\"\u{64e}\",\"á\":\"\u{323}\"},"
-    + `"next_layer":0},`
-    + "\{\"label\":\"Q\",\"changes_next\":\{\"\u{5b8}\":\"\u{5b7}\",\"e\":\"é\"},"
-    + "\"next_layer\":0},\{\"label\":\"\u{5b8}\",\"types\":\"\u{5b8}\",\"next_layer\":0},"
-    + `{"label":"e","types":"e","next_layer":0}]}],`
-    + "\"characters\":[\{\"text\":\"\u{628}\",\"reachable\":true,\"taps\":[0]},"
-    + "\{\"text\":\"\u{64e}\",\"reachable\":true,\"taps\":[1]},"
-    + "\{\"text\":\"\u{5b8}\",\"reachable\":true,\"taps\":[4]},"
-    + `{"text":"e","reachable":true,"taps":[5]},`
-    + "\{\"text\":\"\u{64b}\",\"reachable\":true,\"taps\":[1,2]},"
-    + "\{\"text\":\"\u{323}\",\"reachable\":false},"
-    + "\{\"text\":\"\u{5b7}\",\"reachable\":true,\"taps\":[3,4]},"
-    + `{"text":"é","reachable":true,"taps":[3,5]}],`
-    + "\"lists\":[\{\"name\":\"words.txt\",\"words\":[\{\"word\":\"\u{628}\u{64b}\",\"line\":1,\"taps\":[0,1,2]},"
-    + "\{\"word\":\"\u{628}\u{64e}\",\"line\":2,\"taps\":[0,1]},"
-    + `{"word":"é","line":3,"taps":[3,5]}]}],`
-    + "\"untypable\":[\{\"text\":\"\u{323}\",\"needed_by\":[]}]}"
-  expect run_on(drawn, "--size 600x100 --json", words: "\u{628}\u{64b}\n\u{628}\u{64e}\né\n")
-    == CommandResult { stdout: "{expected}\n" }
+  drawn = """
+    key [N] changes last "\u{64e}\u{64b} \u{64b}\u{64e} á\u{323}"
+    key [Q] changes next "\u{5b8}\u{5b7} ee\u{301}"
+    layer main
+    [ \u{628} ][  \u{64e} ][ N ][ Q ][  \u{5b8} ][ e ]
+    """
+  run = run_on(drawn, "--size 600x100 --json", words: "\u{628}\u{64b}\n\u{628}\u{64e}\né\n")
+  expect key_in(run, "N").changes_last?.get("\u{64e}") == "\u{64b}"
+  expect key_in(run, "Q").changes_next?.get("\u{5b8}") == "\u{5b7}"
+  expect run == golden("combining_pairs.json")
 }
 
 test "a letter that NFC splits doesn't pass for a pair" with scenarios {
@@ -564,25 +526,21 @@ test "a vowel sign that's drawn on a dotted circle types just the sign" with sce
 }
 
 test "a list's direction marks are dropped, and a joiner stays" with scenarios {
-  drawn = "layer main\n[\u{628}][\u{627}][é]\n"
-  expected = `{"width":300,"height":100,"regions":[{"x":0,"y":0,"width":100,"height":100},`
-    + `{"x":100,"y":0,"width":100,"height":100},{"x":200,"y":0,"width":100,"height":100}],`
-    + "\"layers\":[\{\"name\":\"main\",\"keys\":[\{\"label\":\"\u{628}\",\"types\":\"\u{628}\",\"next_layer\":0},"
-    + "\{\"label\":\"\u{627}\",\"types\":\"\u{627}\",\"next_layer\":0},"
-    + `{"label":"é","types":"é","next_layer":0}]}],`
-    + "\"characters\":[\{\"text\":\"\u{628}\",\"reachable\":true,\"taps\":[0]},"
-    + "\{\"text\":\"\u{627}\",\"reachable\":true,\"taps\":[1]},"
-    + `{"text":"é","reachable":true,"taps":[2]}],`
-    + "\"lists\":[\{\"name\":\"words.txt\",\"words\":[\{\"word\":\"\u{628}\u{627}\u{628}\",\"line\":1,\"taps\":[0,1,0]},"
-    + "\{\"word\":\"\u{628}\u{627}\",\"line\":3,\"taps\":[0,1]},"
-    + `{"word":"é","line":4,"taps":[2]},`
-    + "\{\"word\":\"\u{628}~\u{627}\",\"line\":5,\"missing\":[\"~\"]}]}],"
-    + "\"untypable\":[\{\"text\":\"~\",\"needed_by\":[\"\u{628}~\u{627}\"]}]}"
-  expect run_on(
-    drawn,
-    "--size 300x100 --json",
-    words: "\u{200f}\u{628}\u{627}\u{628}\n\u{200f}\n\u{202b} \u{628}\u{61c}\u{627} \u{202c}\ne\u{200e}\u{301}\n\u{628}\u{200c}\u{627}\n",
-  ) == CommandResult { exit_code: 1, stdout: "{expected}\n".replace("~", "\u{200c}") }
+  drawn = """
+    layer main
+    [\u{628}][\u{627}][é]
+    """
+  words = """
+    \u{200f}\u{628}\u{627}\u{628}
+    \u{200f}
+    \u{202b} \u{628}\u{61c}\u{627} \u{202c}
+    e\u{200e}\u{301}
+    \u{628}\u{200c}\u{627}
+    """
+  run = run_on(drawn, "--size 300x100 --json", words)
+  expect word_in(run, "\u{628}\u{627}").taps == [0, 1]
+  expect word_in(run, "\u{628}\u{200c}\u{627}").missing == ["\u{200c}"]
+  expect run == golden("direction_marks.json", exit_code: 1)
 }
 
 test "a remark after a zero-width space is refused" with scenarios {
@@ -594,19 +552,16 @@ test "a remark after a zero-width space is refused" with scenarios {
 
 test "a zero-width space is a space outside a key's quotes, and is typed inside them"
     with scenarios {
-  drawn = "key [e] sends enter\u{200b}\nkey [z]\u{2060}types \"\u{200b}\"\u{feff}\n"
-    + "layer main\u{2060}\n[a][e][z]\n"
-  expected = `{"width":300,"height":100,"regions":[{"x":0,"y":0,"width":100,"height":100},`
-    + `{"x":100,"y":0,"width":100,"height":100},{"x":200,"y":0,"width":100,"height":100}],`
-    + `"layers":[{"name":"main","keys":[{"label":"a","types":"a","next_layer":0},`
-    + `{"label":"e","sends":"enter","next_layer":0},`
-    + `{"label":"z","types":"~","next_layer":0}]}],`
-    + `"characters":[{"text":"a","reachable":true,"taps":[0]},`
-    + `{"text":"~","reachable":true,"taps":[2]}],`
-    + `"lists":[{"name":"words.txt","words":[{"word":"a","line":1,"taps":[0]}]}],`
-    + `"untypable":[]}`
-  expect run_on(drawn, "--size 300x100 --json", words: "a\n")
-    == CommandResult { stdout: "{expected}\n".replace("~", "\u{200b}") }
+  drawn = """
+    key [e] sends enter\u{200b}
+    key [z]\u{2060}types "\u{200b}"\u{feff}
+    layer main\u{2060}
+    [a][e][z]
+    """
+  run = run_on(drawn, "--size 300x100 --json", words: "a\n")
+  expect key_in(run, "e").sends == "enter"
+  expect key_in(run, "z").types == "\u{200b}"
+  expect run == golden("zero_width_spaces.json")
 }
 
 // ## Widening narrow keys
@@ -640,16 +595,9 @@ test "--min-width widens a narrow key in the text report" with scenarios {
 }
 
 test "--min-width widens a narrow key in the JSON" with scenarios {
-  expected = `{"width":230,"height":60,"regions":[{"x":0,"y":0,"width":70,"height":60},`
-    + `{"x":80,"y":0,"width":70,"height":60},`
-    + `{"x":160,"y":0,"width":70,"height":60}],"layers":[{"name":"main","keys":[`
-    + `{"label":"a","types":"a","next_layer":0},{"label":",","types":",","next_layer":0},`
-    + `{"label":"b","types":"b","next_layer":0}]}],"characters":[`
-    + `{"text":"a","reachable":true,"taps":[0]},{"text":",","reachable":true,"taps":[1]},`
-    + `{"text":"b","reachable":true,"taps":[2]}],"lists":[{"name":"words.txt","words":[`
-    + `{"word":"a,b","line":1,"taps":[0,1,2]}]}],"untypable":[]}`
-  expect run_on(comma_drawing, "--size 230x60 --min-width 70 --json", words: "a,b\n")
-    == CommandResult { stdout: "{expected}\n" }
+  run = run_on(comma_drawing, "--size 230x60 --min-width 70 --json", words: "a,b\n")
+  expect spans_in(run) == [(0, 70), (80, 70), (160, 70)]
+  expect run == golden("widened_comma.json")
 }
 
 test "keys that are just wide enough stay as they are" with scenarios {
@@ -657,16 +605,9 @@ test "keys that are just wide enough stay as they are" with scenarios {
     layer main
     [a][  b  ][c]
     """
-  expected = `{"width":130,"height":50,"regions":[{"x":0,"y":0,"width":30,"height":50},`
-    + `{"x":30,"y":0,"width":70,"height":50},`
-    + `{"x":100,"y":0,"width":30,"height":50}],"layers":[{"name":"main","keys":[`
-    + `{"label":"a","types":"a","next_layer":0},{"label":"b","types":"b","next_layer":0},`
-    + `{"label":"c","types":"c","next_layer":0}]}],"characters":[`
-    + `{"text":"a","reachable":true,"taps":[0]},{"text":"b","reachable":true,"taps":[1]},`
-    + `{"text":"c","reachable":true,"taps":[2]}],"lists":[{"name":"words.txt","words":[`
-    + `{"word":"cab","line":1,"taps":[2,0,1]}]}],"untypable":[]}`
-  expect run_on(drawn, "--size 130x50 --min-width 30 --json", words: "cab\n")
-    == CommandResult { stdout: "{expected}\n" }
+  run = run_on(drawn, "--size 130x50 --min-width 30 --json", words: "cab\n")
+  expect spans_in(run) == [(0, 30), (30, 70), (100, 30)]
+  expect run == golden("wide_enough.json")
 }
 
 test "every kind of key is widened, and the layers share the regions" with scenarios {
@@ -736,18 +677,10 @@ test "rounding may leave only one of two like keys too narrow" with scenarios {
     [   a   ][   b   ]
       [c]     [d]
     """
-  expected = `{"width":100,"height":40,"regions":[{"x":0,"y":0,"width":50,"height":20},`
-    + `{"x":50,"y":0,"width":50,"height":20},{"x":11,"y":20,"width":17,"height":20},`
-    + `{"x":55,"y":20,"width":17,"height":20}],"layers":[{"name":"main","keys":[`
-    + `{"label":"a","types":"a","next_layer":0},{"label":"b","types":"b","next_layer":0},`
-    + `{"label":"c","types":"c","next_layer":0},`
-    + `{"label":"d","types":"d","next_layer":0}]}],"characters":[`
-    + `{"text":"a","reachable":true,"taps":[0]},{"text":"b","reachable":true,"taps":[1]},`
-    + `{"text":"c","reachable":true,"taps":[2]},`
-    + `{"text":"d","reachable":true,"taps":[3]}],"lists":[{"name":"words.txt","words":[`
-    + `{"word":"cd","line":1,"taps":[2,3]}]}],"untypable":[]}`
-  expect run_on(drawn, "--size 100x40 --min-width 17 --json", words: "cd\n")
-    == CommandResult { stdout: "{expected}\n" }
+  run = run_on(drawn, "--size 100x40 --min-width 17 --json", words: "cd\n")
+  expect spans_in(run_on(drawn, "--size 100x40 --json"))[2..] == [(11, 16), (55, 17)]
+  expect spans_in(run)[2..] == [(11, 17), (55, 17)]
+  expect run == golden("widened_after_rounding.json")
 }
 
 test "an accent key is widened under the keys of another row" with scenarios {
@@ -757,19 +690,9 @@ test "an accent key is widened under the keys of another row" with scenarios {
     [  か  ][  き  ]
           [゛]
     """
-  expected = `{"width":160,"height":90,"regions":[{"x":0,"y":0,"width":80,"height":45},`
-    + `{"x":80,"y":0,"width":80,"height":45},`
-    + `{"x":43,"y":45,"width":75,"height":45}],"layers":[{"name":"main","keys":[`
-    + `{"label":"か","types":"か","next_layer":0},`
-    + `{"label":"き","types":"き","next_layer":0},`
-    + `{"label":"゛","changes_last":{"か":"が","き":"ぎ"},`
-    + `"next_layer":0}]}],"characters":[{"text":"か","reachable":true,"taps":[0]},`
-    + `{"text":"き","reachable":true,"taps":[1]},`
-    + `{"text":"が","reachable":true,"taps":[0,2]},`
-    + `{"text":"ぎ","reachable":true,"taps":[1,2]}],"lists":[{"name":"words.txt","words":[`
-    + `{"word":"かぎ","line":1,"taps":[0,1,2]}]}],"untypable":[]}`
-  expect run_on(drawn, "--size 160x90 --min-width 75 --json", words: "かぎ\n")
-    == CommandResult { stdout: "{expected}\n" }
+  run = run_on(drawn, "--size 160x90 --min-width 75 --json", words: "かぎ\n")
+  expect spans_in(run) == [(0, 80), (80, 80), (43, 75)]
+  expect run == golden("widened_accent.json")
 }
 
 test "a minimum width has to be a whole number above zero" with scenarios {
