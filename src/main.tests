@@ -48,6 +48,13 @@ fn spans_in(run: CommandResult) -> List<(Int, Int)> {
   document_of(run).regions.map(region => (region.x, region.width))
 }
 
+// The rest of each line of a text report that has this in its first column.
+fn said_of(run: CommandResult, subject: Str) -> List<Text> {
+  run.stdout.lines()
+    .filter_map(line => line.trim().strip_prefix("{subject}  "))
+    .map(rest => copy rest.trim())
+}
+
 // ## The layout and its layers
 
 const small_drawing = """
@@ -256,45 +263,10 @@ test "an accent is tapped before shift, and a result with no letter is untypable
     layer shift returns to main
     [ E ][ T ][ ´ ][ up ]
     """
-  expected = """
-    Touch regions in 210x40 pixels
-    key    x  y  width  height  main  shift
-      0    0  0     50      40  [e]   [E]
-      1   50  0     50      40  [t]   [T]
-      2  100  0     50      40  [´]   [´]
-      3  150  0     60      40  [up]  [up]
-
-    Layer main
-      [´] changes next "eé EÉ aá"
-      [up] opens shift
-    Layer shift returns to main
-      [´] changes next "eé EÉ aá"
-      [up] opens shift
-
-    Characters
-      "e"  [e]
-      "t"  [t]
-      "E"  [up][E]
-      "T"  [up][T]
-      "é"  [´][e]
-      "É"  [´][up][E]
-      "á"  can't be made by itself
-
-    Words in words.txt
-      Été               [´][up][E][t][´][e]
-      té                [t][´][e]
-      Te                [up][T][e]
-      tè                can't be typed: no key for "è"
-
-    Characters that can't be typed
-      "è"  U+00E8  needed by 1 word
-      "á"  U+00E1  needed by 0 words
-
-    3 of 4 words can be typed.
-
-    """
-  expect run_on(drawn, "--size 210x40", words: "Été\nté\nTe\ntè\n")
-    == CommandResult { exit_code: 1, stdout: expected }
+  run = run_on(drawn, "--size 210x40", words: "Été\nté\nTe\ntè\n")
+  expect said_of(run, `"É"`) == ["[´][up][E]"]
+  expect said_of(run, `"á"`) == ["can't be made by itself", "U+00E1  needed by 0 words"]
+  expect run == golden("accent_before_shift.txt", exit_code: 1)
 }
 
 test "`changes last` can be tapped again and again" with scenarios {
@@ -334,38 +306,10 @@ test "an accent key leads to the layer that typing would" with scenarios {
     [ á ][ ` ]
     key [`] changes last "aà"
     """
-  expected = """
-    Touch regions in 100x40 pixels
-    key   x  y  width  height  main  second  lost
-      0   0  0     50      40  [a]   [E]     [á]
-      1  50  0     50      40  [´]   []      [`]
-
-    Layer main returns to second
-      [´] changes next "aá EÉ"
-    Layer second returns to main
-    Layer lost returns to main
-      [`] changes last "aà"
-
-    Characters
-      "a"  [a]
-      "E"  only after typing something else
-      "á"  can't be made by itself
-      "É"  [´][E]
-      "à"  can't be made by itself
-
-    Words in words.txt
-      áE                can't be typed: its keys can't be tapped in that order
-      aÉ                can't be typed: its keys can't be tapped in that order
-      à                 can't be typed: no key for "à"
-
-    Characters that can't be typed
-      "à"  U+00E0  needed by 1 word
-
-    0 of 3 words can be typed.
-
-    """
-  expect run_on(drawn, "--size 100x40", words: "áE\naÉ\nà\n")
-    == CommandResult { exit_code: 1, stdout: expected }
+  run = run_on(drawn, "--size 100x40", words: "áE\naÉ\nà\n")
+  expect said_of(run, `"É"`) == ["[´][E]"]
+  expect said_of(run, `"á"`) == ["can't be made by itself"]
+  expect run == golden("accent_changes_layer.txt", exit_code: 1)
 }
 
 test "a tap that changes nothing can be needed, and no word ends with an accent waiting"
@@ -397,41 +341,10 @@ test "accent keys compete with keys that type the same letter" with scenarios {
     layer more returns to main
     [ é ][ ~    ][   ][   ][ ê ]
     """
-  expected = """
-    Touch regions in 280x40 pixels
-    key    x  y  width  height  main    more
-      0    0  0     50      40  [e]     [é]
-      1   50  0     80      40  [more]  [~]
-      2  130  0     50      40  [´]     []
-      3  180  0     50      40  [o]     []
-      4  230  0     50      40  [n]     [ê]
-
-    Layer main
-      [more] opens more
-      [´] changes next "eé oó"
-    Layer more returns to main
-      [~] changes last "nñ éê"
-
-    Characters
-      "e"  [e]
-      "o"  [o]
-      "n"  [n]
-      "é"  [more][é]
-      "ê"  [more][ê]
-      "ó"  [´][o]
-      "ñ"  [n][more][~]
-
-    Words in words.txt
-      é                 [more][é]
-      óe                [´][o][e]
-      ño                [n][more][~][o]
-      êé                [more][ê][more][é]
-
-    4 of 4 words can be typed.
-
-    """
-  expect run_on(drawn, "--size 280x40", words: "é\nóe\nño\nêé\n")
-    == CommandResult { stdout: expected }
+  run = run_on(drawn, "--size 280x40", words: "é\nóe\nño\nêé\n")
+  expect said_of(run, `"é"`) == ["[more][é]"]
+  expect said_of(run, `"ó"`) == ["[´][o]"]
+  expect run == golden("accents_compete.txt")
 }
 
 test "a text with no taps is explained by whether it's an accent's result" with scenarios {
@@ -498,31 +411,13 @@ test "a letter that NFC splits doesn't pass for a pair" with scenarios {
 }
 
 test "a vowel sign that's drawn on a dotted circle types just the sign" with scenarios {
-  drawn = "layer main\n[ फ ][ ◌\u{942} ][ ल ][ ◌ ]\n"
-  expected = """
-    Touch regions in 400x100 pixels
-    key    x  y  width  height  main
-      0    0  0    100     100  [फ]
-      1  100  0    100     100  [◌ू]
-      2  200  0    100     100  [ल]
-      3  300  0    100     100  [◌]
-
-    Layer main
-      [◌ू] types "\u{942}"
-
-    Characters
-      "फ"  [फ]
-      "\u{942}"  [◌ू]
-      "ल"  [ल]
-      "◌"  [◌]
-
-    Words in words.txt
-      फूल                [फ][◌ू][ल]
-
-    1 of 1 word can be typed.
-
+  drawn = """
+    layer main
+    [ फ ][ ◌\u{942} ][ ल ][ ◌ ]
     """
-  expect run_on(drawn, "--size 400x100", words: "फ\u{942}ल\n") == CommandResult { stdout: expected }
+  run = run_on(drawn, "--size 400x100", words: "फ\u{942}ल\n")
+  expect said_of(run, "\"\u{942}\"") == ["[◌\u{942}]"]
+  expect run == golden("dotted_circle.txt")
 }
 
 test "a list's direction marks are dropped, and a joiner stays" with scenarios {
@@ -569,29 +464,9 @@ test "a zero-width space is a space outside a key's quotes, and is typed inside 
 const comma_drawing = "layer main\n[  a  ]   [,]   [  b  ]\n"
 
 test "--min-width widens a narrow key in the text report" with scenarios {
-  expected = """
-    Touch regions in 230x60 pixels
-    key    x  y  width  height  main
-      0    0  0     70      60  [a]
-      1   93  0     45      60  [,]
-      2  160  0     70      60  [b]
-
-    Layer main
-
-    Characters
-      "a"  [a]
-      ","  [,]
-      "b"  [b]
-
-    Words in words.txt
-      a,b               [a][,][b]
-      ba                [b][a]
-
-    2 of 2 words can be typed.
-
-    """
-  expect run_on(comma_drawing, "--size 230x60 --min-width 45", words: "a,b\nba\n")
-    == CommandResult { stdout: expected }
+  run = run_on(comma_drawing, "--size 230x60 --min-width 45", words: "a,b\nba\n")
+  expect said_of(run, "1") == ["93  0     45      60  [,]"]
+  expect run == golden("widened_comma.txt")
 }
 
 test "--min-width widens a narrow key in the JSON" with scenarios {
@@ -622,53 +497,11 @@ test "every kind of key is widened, and the layers share the regions" with scena
     [  E  ][  T  ][  L  ][ del ]
       [⇧]   [´]   [!]   [-]
     """
-  expected = """
-    Touch regions in 280x101 pixels
-    key    x   y  width  height  main   shift
-      0    0   0     70      50  [e]    [E]
-      1   70   0     70      50  [t]    [T]
-      2  140   0     70      50  [l]    [L]
-      3  210   0     70      50  [del]  [del]
-      4   13  50     44      51  [⇧]    [⇧]
-      5   73  50     44      51  [´]    [´]
-      6  133  50     44      51  []     [!]
-      7  193  50     44      51  [']    [-]
-
-    Layer main
-      [del] sends backspace
-      [⇧] opens shift
-      [´] changes next "eé EÉ"
-    Layer shift returns to main
-      [del] sends backspace
-      [⇧] opens shift
-      [´] changes next "eé EÉ"
-
-    Characters
-      "e"  [e]
-      "t"  [t]
-      "l"  [l]
-      "'"  [']
-      "E"  [⇧][E]
-      "T"  [⇧][T]
-      "L"  [⇧][L]
-      "!"  [⇧][!]
-      "-"  [⇧][-]
-      "é"  [´][e]
-      "É"  [´][⇧][E]
-
-    Words in words.txt
-      L'été             [⇧][L]['][´][e][t][´][e]
-      Été!              [´][⇧][E][t][´][e][⇧][!]
-      lit               can't be typed: no key for "i"
-
-    Characters that can't be typed
-      "i"  U+0069  needed by 1 word
-
-    2 of 3 words can be typed.
-
-    """
-  expect run_on(drawn, "--size 280x101 --min-width 44", words: "L'été\nÉté!\nlit\n")
-    == CommandResult { exit_code: 1, stdout: expected }
+  run = run_on(drawn, "--size 280x101 --min-width 44", words: "L'été\nÉté!\nlit\n")
+  expect said_of(run, "4") == ["13  50     44      51  [⇧]    [⇧]"]
+  expect said_of(run, "5") == ["73  50     44      51  [´]    [´]"]
+  expect said_of(run, "6") == ["133  50     44      51  []     [!]"]
+  expect run == golden("widened_kinds.txt", exit_code: 1)
 }
 
 test "rounding may leave only one of two like keys too narrow" with scenarios {
