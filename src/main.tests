@@ -116,6 +116,38 @@ test "--json writes the same report for a program" with scenarios {
   expect run == golden("three_layers.json", exit_code: 1)
 }
 
+test "caps lock is used where it takes fewer taps than shift" with scenarios {
+  drawn = """
+    key [^] opens shift
+    key [!] opens caps
+    layer main
+        [ a ][ n ][ [ ]
+    # The second row.
+
+          [ ^ ] [ ! ]
+    layer shift returns to main
+        [ A ][ N ][ ] ]
+          [   ] [   ]
+    layer caps
+        [ A ][ N ][   ]
+          [   ] [ ! ]
+    key [!] opens main
+    """
+  run = run_on(drawn, "--size 100x45", words: "Ann\nANNA\nNANa\nANa\n[a]\n")
+  expect said_of(run, "NANa") == ["[!][N][A][N][!][a]"]
+  expect said_of(run, "ANa") == ["[^][A][^][N][a]"]
+  expect run == golden("caps_lock.txt")
+}
+
+const layers_in_turn = """
+  layer first returns to rest
+  [A]
+  layer rest returns to first
+  [a]
+  layer spare returns to first
+  [Ω]
+  """
+
 test "keys that can't be reached, or not in a word's order, are explained" with scenarios {
   ending = """
     Characters
@@ -133,9 +165,15 @@ test "keys that can't be reached, or not in a word's order, are explained" with 
     1 of 2 words can be typed.
 
     """
-  drawn = "layer x returns to y\n[A]\nlayer y returns to x\n[a]\nlayer z returns to x\n[Ω]"
-  run = run_on(drawn, "-s 9x9", words: "Aa\naA")
+  run = run_on(layers_in_turn, "-s 9x9", words: "Aa\naA")
   expect run.exit_code == 1 and run.stdout.ends_with(ending)
+}
+
+test "an unreachable character that no word needs leaves the exit code at 0" with scenarios {
+  run = run_on(layers_in_turn, "--size 30x10")
+  expect said_of(run, `"Ω"`)
+    == ["only on a layer that can't be reached", "U+03A9  needed by 0 words"]
+  expect run == golden("layers_in_turn.txt", exit_code: 0)
 }
 
 test "a layer key's label can be told to type, and an accent key's needn't be" with scenarios {
@@ -211,6 +249,25 @@ test "words and characters that can't be typed are listed, and the exit code is 
     "keys one two -s 120x40",
   )
   expect run == CommandResult { exit_code: 1, stdout: "{small_layout}\n{words}" }
+}
+
+test "a word that's on two lists is counted once for each character it lacks" with scenarios {
+  drawn = """
+    key [sp] types " "
+    layer main
+    [a][b]['][sp]
+    """
+  run = run_with(
+    [
+      ("keys.txt", drawn),
+      ("one.txt", "\u{feff}ab\r\n\r\n a b \r\nb’a\r\n"),
+      ("empty.txt", ""),
+      ("two.txt", "b’a\r\u{200f}\u{feff}b'a\rBa’\rab"),
+    ],
+    "keys.txt one.txt empty.txt two.txt --size 130x20",
+  )
+  expect said_of(run, `"’"`) == ["U+2019  needed by 2 words"]
+  expect run == golden("three_lists.txt", exit_code: 1)
 }
 
 test "a missing vowel sign is named, and not each syllable that needs it" with scenarios {
@@ -377,16 +434,10 @@ test "a text with no taps is explained by whether it's an accent's result" with 
 }
 
 test "a drawing with a bad pair is refused at that line" with scenarios {
-  expect run_on(
-    "layer main\n[ e ][ ´ ]\nkey [´] changes next \"eé aá eè\"\n",
-    "-s 100x40",
-    words: "",
-  ) == refusal(`keys.txt:3: "e" begins two pairs`)
-  expect run_on(
-    "key [´] changes last \"eé ąą\u{301}\"\nlayer main\n[ e ][ ´ ]\n",
-    "-s 100x40",
-    words: "",
-  ) == refusal("keys.txt:1: \"ąą\u{301}\" isn't two code points, a letter and its result")
+  expect run_on("layer main\n[ e ][ ´ ]\nkey [´] changes next \"eé aá eè\"\n", "-s 100x40")
+    == refusal(`keys.txt:3: "e" begins two pairs`)
+  expect run_on("key [´] changes last \"eé ąą\u{301}\"\nlayer main\n[ e ][ ´ ]\n", "-s 100x40")
+    == refusal("keys.txt:1: \"ąą\u{301}\" isn't two code points, a letter and its result")
 }
 
 // ## Combining and invisible characters
@@ -436,6 +487,11 @@ test "a list's direction marks are dropped, and a joiner stays" with scenarios {
   expect word_in(run, "\u{628}\u{627}").taps == [0, 1]
   expect word_in(run, "\u{628}\u{200c}\u{627}").missing == ["\u{200c}"]
   expect run == golden("direction_marks.json", exit_code: 1)
+}
+
+test "an unclosed key is refused for that, and not for the marks after it" with scenarios {
+  expect run_on("layer main\n\u{200e}[ש]\u{200e}[ל\u{200e} \u{200e}[ו]\n", "--size 90x20")
+    == refusal("keys.txt:2:4: this key has no closing ]")
 }
 
 test "a remark after a zero-width space is refused" with scenarios {
@@ -549,6 +605,16 @@ test "a minimum width is refused if a key has no room for it" with scenarios {
     == refusal("--min-width 71 is too wide for 230x60: key 2 [b] would go outside the keyboard")
 }
 
+test "a minimum width is refused if two keys would grow into the same pixel" with scenarios {
+  expect run_on("layer main\n[     a     ]\n   [b] [c]\n", "--size 130x40 --min-width 41")
+    == refusal("--min-width 41 is too wide for 130x40: key 1 [b] would overlap key 2 [c]")
+}
+
+test "a margin gives the key beside it no room to grow" with scenarios {
+  expect run_on("layer main\n     [a]         [  b  ]\n", "--size 190x60 --min-width 40 --json")
+    == refusal("--min-width 40 is too wide for 190x60: key 0 [a] would go outside the keyboard")
+}
+
 // ## Other refusals
 
 test "a drawing that can't be used is refused, and nothing is printed" with scenarios {
@@ -560,6 +626,35 @@ test "a drawing that can't be used is refused, and nothing is printed" with scen
     == refusal("keys.txt: it isn't UTF-8 text")
   expect run_with([], "missing -s 9x9") == refusal("missing: no such file or folder")
   expect run_on(small_drawing, "-s 2x9") == refusal("2x9 is too small: [a] would get no pixels")
+}
+
+test "layers that only open each other are refused together" with scenarios {
+  drawn = """
+    key [1] opens numbers
+    key [+] opens symbols
+    layer main
+    [a][1]
+    layer numbers
+    [2][+]
+    layer symbols
+    [%][1]
+    """
+  expect run_on(drawn, "--size 60x20")
+    == refusal("keys.txt:5: layers numbers, symbols have no way back to layer main")
+}
+
+test "a key that's a column out of line is refused at that key" with scenarios {
+  drawn = """
+    key [^] opens shift
+    layer main
+    [a][b]
+     [^]
+    layer shift returns to main
+    [A][B]
+      [^]
+    """
+  expect run_on(drawn, "--size 60x20")
+    == refusal("keys.txt:7:3: [^] doesn't line up with a key of layer main")
 }
 
 test "a shift key that's only defined for another layer is refused" with scenarios {
