@@ -1,11 +1,9 @@
-// Reads a drawing, and matches the keys of its pictures by position. README.md has the format.
+// Builds a keyboard's layers from the lines of its drawing, and checks that they fit together.
 import unicode
-import ./keyboard { Action, Key, Keyboard, Layer, Pairs }
+import ./keyboard { Action, Key, Keyboard, Layer }
 import ./picture { DrawnKey, Picture }
 import ./text_file
-
-// The most code points that NFC composes into one, as for ᾂ.
-const max_letter_parts = 4
+import ./wording { Heading, Meaning }
 
 // `picture` is the main layer's. It says where the keys of every layer are.
 pub type Drawing { pub readonly picture: Picture, pub readonly keyboard: Keyboard }
@@ -22,8 +20,6 @@ spec fn has_clear_labels(layer: Layer) -> Bool {
 // Why a drawing can't be used. Lines and columns count from 1.
 pub data Rejection { line: Int, column: Int? = none, message: Text }
 
-// What a `key` line says that a label means.
-type Meaning = types(Text) | changes_next(Pairs) | changes_last(Pairs) | opens(Text) | sends(Text)
 data Definition { line: Int, meaning: Meaning }
 
 // A layer as it's written, before the names in it are looked up.
@@ -69,43 +65,12 @@ pub fn read(text: Str) -> Drawing {
 }
 
 fn Draft.add_line(edit self, text: Str, line: Int) {
-  content = text.trim()
-  if content.is_empty() or content.starts_with("#") { return }
-  if is_row(text) {
-    return @add_row(picture.without_marks_outside_keys(text), line)
-  }
-
-  check_printable(text, line)
-  match words_of(unicode.nfc(content)) {
-    ["key", ..] => @add_definition(trimmed(content).trim_prefix("key"), line)
-    ["layer", name] => @add_section(Section { name, line, returns_to: name })
-    ["layer", name, "returns", "to", other] =>
-      @add_section(Section { name, line, returns_to: other })
-    else => fail Rejection {
-      line,
-      message: "expected a row of keys, a `key` line, `layer NAME` or `layer NAME returns to LAYER`",
-    }
-  }
-}
-
-// A space in a `key` or `layer` line. Unicode's own list leaves out the zero-width ones.
-fn is_line_space(c: Char) -> Bool { c.is_space() or c is '\u{200b}' | '\u{2060}' | '\u{feff}' }
-
-fn trimmed(text: Str) -> Str { unicode.trim_where(text, is_line_space) }
-
-fn words_of(text: Str) -> List<Str> {
-  unicode.split_where(text, is_line_space).filter(word => not word.is_empty())
-}
-
-// This looks past all control characters, so that a rejection names one that a row can't hold.
-fn is_row(text: Str) -> Bool {
-  unicode.trim_where(text, c => c == ' ' or c.is_unsafe_to_print()).starts_with("[")
-}
-
-fn check_printable(text: Str, line: Int) {
-  if text.char_list().first_where(c => c.is_unsafe_to_print()) is some(c) {
-    what = if c == '\t' { "a tab" } else { "the control character U+{Int(c).hex(4).upper_ascii()}" }
-    fail Rejection { line, message: "this line has {what}, which a drawing can't hold" }
+  statement = wording.read(text) catch bad { fail Rejection { line, message: bad.message } }
+  match take statement {
+    :nothing => {}
+    :row(row) => @add_row(row, line)
+    :layer(Heading { name, returns_to }) => @add_section(Section { name, line, returns_to })
+    :key(label, meaning) => @add_definition(label, meaning, line)
   }
 }
 
@@ -121,7 +86,6 @@ fn Draft.add_section(edit self, take section: Section) {
 }
 
 fn Draft.add_row(edit self, text: Str, line: Int) {
-  check_printable(text, line)
   edit section = @sections.last()
     else fail Rejection { line, message: "a picture needs a `layer NAME` line above it" }
   section.picture.add_row(text) catch bad {
@@ -131,12 +95,7 @@ fn Draft.add_row(edit self, text: Str, line: Int) {
   section.row_lines.push(line)
 }
 
-fn Draft.add_definition(edit self, text: Str, line: Int) {
-  (label, meaning) = parse_definition(text, line) else fail Rejection {
-    line,
-    message: "expected `key [LABEL]`, and then `types \"TEXT\"`, `changes next \"PAIRS\"`, `changes last \"PAIRS\"`, `opens LAYER` or `sends COMMAND`",
-  }
-
+fn Draft.add_definition(edit self, label: Text, meaning: Meaning, line: Int) {
   edit definitions = if @sections.is_empty() {
     @definitions
   } else {
@@ -151,86 +110,6 @@ fn Draft.add_definition(edit self, text: Str, line: Int) {
   if not @sections.is_empty() and meaning is :opens(_) | :sends(_) {
     _ = @control_lines.get_or_insert(label, line)
   }
-}
-
-// Reads what follows the word `key`.
-fn parse_definition(text: Str, line: Int) -> (Text, Meaning)? {
-  (inside, rest) = try picture.cut_key(trimmed(text))
-  label = picture.label_of(inside)
-  if label.is_empty() { return none }
-
-  phrase = trimmed(rest)
-  match words_of(phrase) {
-    ["types", ..] => (label, :types(unicode.nfc(try quoted_after(phrase, "types"))))
-    ["changes", "next", ..] =>
-      (label, :changes_next(parse_pairs(try quoted_after(phrase, "next"), line)))
-    ["changes", "last", ..] =>
-      (label, :changes_last(parse_pairs(try quoted_after(phrase, "last"), line)))
-    ["opens", layer] => (label, :opens(unicode.nfc(layer)))
-    ["sends", command] => (label, :sends(unicode.nfc(command)))
-    else => none
-  }
-}
-
-// The text runs to the last quote, so it needs no escapes. But an earlier quote with a space or a #
-// after it looks like the end, and what follows is more likely a remark than something to type.
-fn quoted_after(phrase: Str, keyword: Str) -> Str? {
-  operand = trimmed(try phrase.cut_text(keyword).1)
-  text = try (try operand.strip_prefix(`"`)).strip_suffix(`"`)
-  if text.is_empty() { return none }
-  for (at, c) in unicode.char_indices(text) {
-    if (is_line_space(c) or c == '#') and text[..at].ends_with(`"`) { return none }
-  }
-
-  text
-}
-
-fn parse_pairs(text: Str, line: Int) -> Pairs {
-  if text.has('"') {
-    fail Rejection { line, message: "an accent key's pairs can't hold a quote" }
-  }
-
-  var pairs = Pairs()
-  for pair in unicode.words(text) {
-    (letter, changed) = cut_pair(pair) else fail Rejection {
-      line,
-      message: "\"{unicode.nfc(pair)}\" isn't two code points, a letter and its result",
-    }
-
-    if letter == changed {
-      fail Rejection { line, message: "\"{letter}{changed}\" changes nothing" }
-    }
-
-    if pairs.has(letter) {
-      fail Rejection { line, message: "\"{letter}\" begins two pairs" }
-    }
-
-    pairs[letter] = changed
-  }
-
-  if pairs.is_empty() {
-    fail Rejection { line, message: "an accent key needs at least one pair" }
-  }
-
-  pairs
-}
-
-// Each half is composed by itself, since composing them together could reorder their marks.
-fn cut_pair(pair: Str) -> (Char, Char)? {
-  if composed_letter(pair) is not none { return none }
-  for parts in 1..=max_letter_parts {
-    first = pair.first_chars(parts)
-    letter = composed_letter(first) else continue
-    changed = composed_letter(pair[first.size..]) else continue
-    return (letter, changed)
-  }
-
-  none
-}
-
-fn composed_letter(text: Str) -> Char? {
-  [letter] = unicode.nfc(text).char_list() else return none
-  letter
 }
 
 fn Section.rejection_at(self, key: DrawnKey, take message: Text) -> Rejection {
