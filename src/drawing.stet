@@ -37,12 +37,16 @@ type Draft {
   definitions: Map<Text, Definition> = Map(),
   sections: List<Section> = [],
   layer_indexes: Map<Text, Size> = Map(),
-  control_lines: Map<Text, Int> = Map(),  // the first under a layer that makes each label a control
-}
-  claim every label: Text { is_control_in(@sections, label) == @control_lines.has(label) }
 
-// A *control* opens a layer or sends a command. A `key` line under some layer makes this label one.
-spec fn is_control_in(sections: [Section], label: Text) -> Bool {
+  // For each label, the first line under a layer that makes it open a layer or send a command.
+  opens_or_sends_lines: Map<Text, Int> = Map(),
+}
+  claim every label: Text {
+    opens_or_sends_in(@sections, label) == @opens_or_sends_lines.has(label)
+  }
+
+// A `key` line under some layer makes this label open a layer or send a command.
+spec fn opens_or_sends_in(sections: [Section], label: Text) -> Bool {
   any section in sections {
     section.definitions.get(label) is some(definition)
       and definition.meaning is :opens(_) | :sends(_)
@@ -108,7 +112,7 @@ fn Draft.add_definition(edit self, label: Text, meaning: Meaning, line: Int) {
 
   definitions[label] = Definition { line, meaning }
   if not @sections.is_empty() and meaning is :opens(_) | :sends(_) {
-    _ = @control_lines.get_or_insert(label, line)
+    _ = @opens_or_sends_lines.get_or_insert(label, line)
   }
 }
 
@@ -155,7 +159,7 @@ fn Draft.layer_of(self, section: Section) -> Layer {
   // A label that opens a layer or sends a command never types unless a `key` line says so.
   claim if succeeds {
     every key in result.keys {
-      if key.action is :types(_) and is_control_in(@sections, key.label) {
+      if key.action is :types(_) and opens_or_sends_in(@sections, key.label) {
         section.definitions.has(key.label) or @definitions.has(key.label)
       }
     }
@@ -177,7 +181,7 @@ fn Draft.action_of(self, section: Section, key: DrawnKey) -> Action {
     }
   }
 
-  if @control_lines.get(key.label) is some(line) {
+  if @opens_or_sends_lines.get(key.label) is some(line) {
     fail section.rejection_at(
       key,
       "[{key.label}] needs a `key` line, since line {line} only defines it for another layer",

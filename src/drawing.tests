@@ -80,7 +80,7 @@ test "a random keyboard is rejected at its first key that's only defined elsewhe
   for sketch in model.rough_sketches(seed) {
     (layer, at) = sketch.unclear_keys().first() else continue
     (text, label, spot) = (sketch.draw(), sketch.layers[layer].labels[at], sketch.spots[at])
-    other = sketch.layer_with_control(label) else panic("that's why the key is unclear")
+    other = sketch.layer_where_it_opens_or_sends(label) else panic("that's why the key is unclear")
     lines = text.lines()
     [top, other_top] = [layer, other].filter_map(each => lines.find("layer {sketch.heading(each)}"))
       else panic("every layer is drawn")

@@ -89,29 +89,29 @@ pub fn Keyboard.reachable_layers(self) -> List<Bool> {
   claim result.size == @layers.size
   claim every layer in 0..@layers.size { result[layer] == can_be_shown(@layers, layer) }
 
-  var reached = List.filled(@layers.size, false), waiting: List<Size> = [main_layer]
-  while waiting.pop() is some(from) {
-    invariant every layer in waiting { layer < @layers.size and can_be_shown(@layers, layer) }
+  var reached = List.filled(@layers.size, false), pending: List<Size> = [main_layer]
+  while pending.pop() is some(from) {
+    invariant every layer in pending { layer < @layers.size and can_be_shown(@layers, layer) }
 
-    // These are why no layer is missed, once none is waiting.
-    invariant reached[main_layer] or waiting.has(main_layer)
+    // These are why no layer is missed, once none is pending.
+    invariant reached[main_layer] or pending.has(main_layer)
     invariant every layer in 0..@layers.size {
       if reached[layer] {
-        can_be_shown(@layers, layer) and is_followed(@layers, reached, waiting, layer)
+        can_be_shown(@layers, layer) and is_followed(@layers, reached, pending, layer)
       }
     }
 
     if reached[from] { continue }
     reached[from] = true
-    spec earlier = waiting
+    spec earlier = pending
     for tap, key in @layers[from].keys {
-      invariant every layer in earlier { waiting.has(layer) }
+      invariant every layer in earlier { pending.has(layer) }
       invariant every done in 0..tap {
-        waiting.has(next_layer(@layers, from, @layers[from].keys[done]))
+        pending.has(next_layer(@layers, from, @layers[from].keys[done]))
       }
 
       proof next_is_shown(@layers, from, tap)
-      waiting.push(next_layer(@layers, from, key))
+      pending.push(next_layer(@layers, from, key))
     }
   }
 

@@ -325,7 +325,7 @@ pub fn Sketch.effect(self, layer: Int, label: Str) -> Effect {
 
 // The first layer with a `key` line of its own that makes this label open a layer or send a
 // command.
-pub fn Sketch.layer_with_control(self, label: Str) -> Int? {
+pub fn Sketch.layer_where_it_opens_or_sends(self, label: Str) -> Int? {
   @layers.find_where(layer => layer.own.get(label) is some(:opens(_) | :sends(_)))
 }
 
@@ -335,7 +335,7 @@ pub fn Sketch.unclear_keys(self) -> List<(Int, Int)> {
   for number, layer in @layers {
     for at, label in layer.labels {
       if layer.own.has(label) or @common.has(label) { continue }
-      if @layer_with_control(label) is not none { found.push((number, at)) }
+      if @layer_where_it_opens_or_sends(label) is not none { found.push((number, at)) }
     }
   }
 

@@ -6,10 +6,10 @@ spec fn stays_unmarked(layers: [Layer], marked: [Bool], from: Int) -> Bool {
   marked[from] or every key in layers[from].keys { not marked[next_layer(layers, from, key)] }
 }
 
-// Each layer that this one's keys lead to has been reached, or is waiting its turn.
-spec fn is_followed(layers: [Layer], reached: [Bool], waiting: [Size], from: Int) -> Bool {
+// Each layer that this one's keys lead to has been reached, or is pending.
+spec fn is_followed(layers: [Layer], reached: [Bool], pending: [Size], from: Int) -> Bool {
   every key in layers[from].keys {
-    reached[next_layer(layers, from, key)] or waiting.has(next_layer(layers, from, key))
+    reached[next_layer(layers, from, key)] or pending.has(next_layer(layers, from, key))
   }
 }
 
