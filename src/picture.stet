@@ -3,8 +3,8 @@
 //     [ q ][ w ][ e ]
 //       [ a ][ space ]
 import unicode
+import ./invisible { left_to_right_mark }
 
-const left_to_right_mark = '\u{200e}'
 const brackets = ascii_set("[]")
 
 // Where a key is drawn. Columns count from 0 as an editor shows them, and `right` is the first

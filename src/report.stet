@@ -3,6 +3,7 @@ import unicode
 import ./accents { Accents }
 import ./characters { Characters, has_provider, has_reachable_key, is_accounted_for, is_missing }
 import ./drawing { Drawing }
+import ./invisible { after_byte_order_marks, without_direction_marks }
 import ./keyboard { Keyboard }
 import ./regions { NoRoom, Pixels, Region, ScreenSize, TooSmall }
 import ./spelling { are_quickest, can_be_typed, letters_of }
@@ -89,7 +90,7 @@ pub fn Report.new(drawing: Drawing, size: ScreenSize, min_width: Pixels = 1) -> 
 }
 
 spec fn word_on(line: Str) -> Text {
-  unicode.nfc(unicode.trim(text_file.without_direction_marks(line)))
+  unicode.nfc(unicode.trim(after_byte_order_marks(without_direction_marks(line))))
 }
 
 // There's one word for each of the first `count` lines that isn't blank, in the same order.
@@ -111,7 +112,7 @@ pub fn Report.add_list(edit self, name: Str, contents: Str) {
 
   var words = List<Word>()
   for index, line in text_file.lines(contents) {
-    text = unicode.nfc(unicode.trim(text_file.without_direction_marks(line)))
+    text = read_word(line)
     if text.is_empty() { continue }
     outcome: Outcome = match spelling.shortest_taps(@keyboard, @accents, text) {
       some(taps) => :taps(taps)
@@ -122,6 +123,13 @@ pub fn Report.add_list(edit self, name: Str, contents: Str) {
   }
 
   @lists.push(WordList { name, words })
+}
+
+// Direction marks go first, since one can hide a byte order mark from `text_file.lines`, keep a
+// space from being trimmed, or come between a letter and its accent.
+fn read_word(line: Str) -> Text {
+  unmarked = without_direction_marks(line)
+  unicode.nfc(unicode.trim(after_byte_order_marks(unmarked)))
 }
 
 pub fn Report.word_count(self) -> Int { @lists.sum(list => list.words.size) }

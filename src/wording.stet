@@ -1,5 +1,6 @@
 // Reads what one line of a drawing says, without regard to the others. README.md has the format.
 import unicode
+import ./invisible
 import ./keyboard { Pairs }
 import ./picture
 
@@ -76,7 +77,7 @@ fn is_unicode_space(c: Char) -> Bool { c.is_space() }
 
 // These separate the words of a `key` or `layer` line.
 fn is_space_or_zero_width(c: Char) -> Bool {
-  is_unicode_space(c) or c is '\u{200b}' | '\u{2060}' | '\u{feff}'
+  is_unicode_space(c) or invisible.is_zero_width_space(c)
 }
 
 // ## `key` and `layer` lines
