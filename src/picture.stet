@@ -3,9 +3,7 @@
 //     [ q ][ w ][ e ]
 //       [ a ][ space ]
 import unicode
-import ./invisible { left_to_right_mark }
-
-const brackets = ascii_set("[]")
+import ./wording { cut_key, label_of }
 
 // Where a key is drawn. Columns count from 0 as an editor shows them, and `right` is the first
 // column after the key.
@@ -53,43 +51,6 @@ pub fn Picture.add_row(edit self, line: Str) {
     column = right
   }
 }
-
-// Splits text that begins with a key into what's between its brackets, and what follows them.
-//
-// A bracket can be a whole label, as in `[ [ ]` and `[ ] ]`. Any other `[` inside a key means that
-// the key wasn't closed before the next one began.
-pub fn cut_key(text: Str) -> (Str, Str)? {
-  body = try text.strip_prefix("[")
-  start = skip_padding(body, 0)
-  if body.get(start) is some('[' | ']') {
-    end = skip_padding(body, start + 1)
-    if body.get(end) == ']' { return (body[..end], body[end + 1..]) }
-  }
-
-  next_bracket = try body.find_in(brackets)
-  (body[..next_bracket], try body[next_bracket..].strip_prefix("]"))
-}
-
-// A mark can't be seen, so it mustn't change where a key such as `[ ] ]` ends.
-fn skip_padding(text: Str, from: Size) -> Size {
-  from + unicode.split_prefix_where(text[from..], c => c == ' ' or c == left_to_right_mark).0.size
-}
-
-// Left-to-right marks around the keys only tell an editor how to show a Hebrew or Arabic row.
-pub fn without_marks_outside_keys(line: Str) -> Text {
-  var kept = "", rest = line
-  loop {
-    if cut_key(rest) is some((inside, after_key)) {
-      kept += "[{inside}]"
-      rest = after_key
-    } else {
-      c = rest.next_char() else return kept
-      if c != left_to_right_mark { kept.push_char(c) }
-    }
-  }
-}
-
-pub fn label_of(inside: Str) -> Text { unicode.nfc(unicode.trim(inside)) }
 
 // Makes a picture from its rows.
 pub fn Picture.of(lines: [Str]) -> Picture {

@@ -1,15 +1,16 @@
 // Reads what one line of a drawing says, without regard to the others. README.md has the format.
 import unicode
-import ./invisible
+import ./invisible { left_to_right_mark }
 import ./keyboard { Pairs }
-import ./picture
+
+const brackets = ascii_set("[]")
 
 // The most code points that NFC composes into one, as for ᾂ.
 const max_letter_parts = 4
 
 pub type Statement =
-  | nothing  // a blank line or a comment
-  | row(Text)
+  | nothing    // a blank line or a comment
+  | row(Text)  // with only printable characters
   | layer(Heading)
   | key(Text, Meaning)
 
@@ -28,13 +29,13 @@ pub data BadLine { message: Text }
 
 pub fn read(line: Str) -> Statement {
   if is_blank_or_comment(line) { return :nothing }
-  if is_row(line) {
-    row = picture.without_marks_outside_keys(line)
-    check_printable(row)
-    return :row(row)
-  }
 
-  check_printable(line)
+  // Direction marks are unprintable, so a row loses those that it's allowed before it's checked.
+  // No later step sees a mark.
+  row = as_row(line)
+  check_printable(row else line)
+  if row is some(keys) { return :row(keys) }
+
   (keyword, rest) = cut_word(line)
   if keyword == "key" {
     (label, meaning) = parse_definition(rest) else fail BadLine {
@@ -62,11 +63,6 @@ fn check_printable(text: Str) {
   }
 }
 
-// This looks past all control characters, so that a rejection names one that a row can't hold.
-fn is_row(text: Str) -> Bool {
-  unicode.trim_where(text, c => c == ' ' or c.is_unsafe_to_print()).starts_with("[")
-}
-
 // ## The three kinds of space
 
 // These may fill a blank line, or come before a comment.
@@ -79,6 +75,50 @@ fn is_unicode_space(c: Char) -> Bool { c.is_space() }
 fn is_space_or_zero_width(c: Char) -> Bool {
   is_unicode_space(c) or invisible.is_zero_width_space(c)
 }
+
+// ## Keys in brackets
+
+// If the line is a row, returns it without the left-to-right marks outside its keys, which only
+// tell an editor how to show Hebrew or Arabic. Any inside a key are kept, to be rejected.
+fn as_row(line: Str) -> Text? {
+  // A row that begins with a tab is still a row, so it's rejected for that and not for its marks.
+  start = unicode.split_prefix_where(line, c => c == ' ' or c.is_unsafe_to_print()).1
+  if not start.starts_with("[") { return none }
+
+  var row = "", rest = line
+  loop {
+    if cut_key(rest) is some((inside, after_key)) {
+      row += "[{inside}]"
+      rest = after_key
+    } else {
+      c = rest.next_char() else return row
+      if c != left_to_right_mark { row.push_char(c) }
+    }
+  }
+}
+
+// Splits text that begins with a key into what's between its brackets, and what follows them.
+//
+// A bracket can be a whole label, as in `[ [ ]` and `[ ] ]`. Any other `[` inside a key means that
+// the key wasn't closed before the next one began.
+pub fn cut_key(text: Str) -> (Str, Str)? {
+  body = try text.strip_prefix("[")
+  start = skip_padding(body, 0)
+  if body.get(start) is some('[' | ']') {
+    end = skip_padding(body, start + 1)
+    if body.get(end) == ']' { return (body[..end], body[end + 1..]) }
+  }
+
+  next_bracket = try body.find_in(brackets)
+  (body[..next_bracket], try body[next_bracket..].strip_prefix("]"))
+}
+
+// A mark can't be seen, so it mustn't change where a key such as `[ ] ]` ends.
+fn skip_padding(text: Str, from: Size) -> Size {
+  from + unicode.split_prefix_where(text[from..], c => c == ' ' or c == left_to_right_mark).0.size
+}
+
+pub fn label_of(inside: Str) -> Text { unicode.nfc(unicode.trim_where(inside, is_unicode_space)) }
 
 // ## `key` and `layer` lines
 
@@ -104,8 +144,8 @@ fn parse_heading(text: Str) -> Heading? {
 // Reads what follows the word `key`. It can't be composed as a whole, since a pair has to be cut as
 // it's written.
 fn parse_definition(text: Str) -> (Text, Meaning)? {
-  (inside, phrase) = try picture.cut_key(text)
-  label = picture.label_of(inside)
+  (inside, phrase) = try cut_key(text)
+  label = label_of(inside)
   if label.is_empty() { return none }
   (label, try parse_meaning(phrase))
 }
