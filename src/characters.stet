@@ -6,15 +6,19 @@ import ./keyboard { Key, Keyboard, Layer, Route, can_be_shown, main_layer }
 import ./spelling { Tablet, are_quickest, can_be_typed, fresh_tablet, letters_of, spells, tapped }
 
 pub type Reach =
-  | taps(List<Int>)  // the fewest, from the main layer
-  | with_other_text  // A reachable key provides it, but no taps type it by itself.
-  | unreachable
+  | taps(List<Int>)      // the fewest, from the main layer
+  | provided(Origin)     // No taps type it by itself, though a reachable key provides it.
+  | unreachable(Origin)  // No taps type it by itself, and no reachable key provides it.
+
+// Why a text with no taps is listed at all.
+pub type Origin =
+  | accent_result  // It's a pair's result, and no reachable key types it directly.
+  | key_text       // Otherwise, it's there because it's on a key.
 
 pub type Characters {
   // Each text that's on a key, in the order they're drawn, and then each other result of an accent
   // key. Most are one character.
   pub readonly reach: Map<Text, Reach>,
-  pub readonly need_accents: Set<Text>,  // the results that no reachable key types directly
   provided: Set<List<Char>>,
   provided_sizes: Set<Size>,
   pub readonly layers: ProofOnly<List<Layer>>,  // of the keyboard that this describes
@@ -53,9 +57,18 @@ pub spec fn has_provider(layers: [Layer], letters: [Char]) -> Bool {
 spec fn is_right(layers: [Layer], text: Str, reach: Reach) -> Bool {
   match reach {
     :taps(taps) => are_quickest(layers, taps, text)
-    :with_other_text => not can_be_typed(layers, text) and has_provider(layers, letters_of(text))
-    :unreachable => not can_be_typed(layers, text) and not has_provider(layers, letters_of(text))
+    :provided(origin) => not can_be_typed(layers, text)
+      and has_provider(layers, letters_of(text))
+      and origin == origin_of(layers, text)
+    :unreachable(origin) => not can_be_typed(layers, text)
+      and not has_provider(layers, letters_of(text))
+      and origin == origin_of(layers, text)
   }
+}
+
+spec fn origin_of(layers: [Layer], text: Str) -> Origin {
+  is_result = any layer in layers { has_result(layer, text) }
+  if is_result and not has_reachable_key(layers, text) { :accent_result } else { :key_text }
 }
 
 pub fn Characters.of(keyboard: Keyboard, accents: Accents) -> Characters {
@@ -73,13 +86,20 @@ pub fn Characters.of(keyboard: Keyboard, accents: Accents) -> Characters {
 
     reach[text] = match spelling.shortest_taps(keyboard, accents, text) {
       some(taps) => :taps(taps)
-      none => if provided.has(text.char_list()) { :with_other_text } else { :unreachable }
+      none => {
+        origin: Origin = if results.has(text) and on_keys.get(text) != true {
+          :accent_result
+        } else {
+          :key_text
+        }
+
+        if provided.has(text.char_list()) { :provided(origin) } else { :unreachable(origin) }
+      }
     }
   }
 
   Characters {
     reach,
-    need_accents: Set.of(results.keys().filter(text => on_keys.get(text) != true)),
     provided_sizes: Set.of(provided.map(form => Size(form.size))),
     provided,
     layers: proof_only(keyboard.layers),

@@ -14,14 +14,21 @@ test "a character is reached by following layer switches" {
 
 test "a layer that nothing opens provides no characters" {
   characters = characters_of("layer main/[a][b]/layer greek returns to main/[Ω][a]")
-  expect characters.reach["Ω"] == :unreachable
+  expect characters.reach["Ω"] == :unreachable(:key_text)
   expect characters.missing_from("aΩb") == ["Ω"]
 }
 
 test "a character that can only follow another isn't missing" {
   characters = characters_of("layer first returns to rest/[A]/layer rest returns to first/[a]")
-  expect characters.reach["a"] == :with_other_text
+  expect characters.reach["a"] == :provided(:key_text)
   expect characters.missing_from("Aañ") == ["ñ"]
+}
+
+test "an accent's result is provided, even if its keys can't be tapped in that order" {
+  characters = characters_of(
+    `key [´] changes next "eé"/layer a returns to b/[e][´]/layer b returns to a/[x][ ]`
+  )
+  expect characters.reach["é"] == :provided(:accent_result)
 }
 
 test "missing characters are single code points, and listed once" {
@@ -61,14 +68,17 @@ test "a key for several letters provides its changed letters only at its ends" {
   )
   expect characters.missing_from("ôoó!") == ["!"]
   expect characters.missing_from("óoô") == ["ó", "o", "ô"]
-  expect characters.reach.into_list()
-    == [("ooo", :taps([0])), ("ô", :unreachable), ("ó", :unreachable)]
+  expect characters.reach.into_list() == [
+    ("ooo", :taps([0])),
+    ("ô", :unreachable(:accent_result)),
+    ("ó", :unreachable(:accent_result)),
+  ]
 }
 
 test "an accent key that can't be reached provides nothing, but its results are listed" {
   characters = characters_of(
     "key [´] changes {each("next", "last")} \"eé\"/layer main/[e]/layer lost returns to main/[´]"
   )
-  expect characters.reach["é"] == :unreachable
+  expect characters.reach["é"] == :unreachable(:accent_result)
   expect characters.missing_from("eé") == ["é"]
 }

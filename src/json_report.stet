@@ -78,8 +78,8 @@ fn pairs_object(pairs: Pairs) -> Map<Text, Text> {
 fn character_entry(text: Str, reach: Reach) -> CharacterEntry {
   match reach {
     :taps(taps) => CharacterEntry { text, reachable: true, taps }
-    :with_other_text => CharacterEntry { text, reachable: true, taps: none }
-    :unreachable => CharacterEntry { text, reachable: false, taps: none }
+    :provided(_) => CharacterEntry { text, reachable: true, taps: none }
+    :unreachable(_) => CharacterEntry { text, reachable: false, taps: none }
   }
 }
 

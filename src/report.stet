@@ -165,7 +165,7 @@ pub fn Report.untypable(self) -> NeededBy {
 
   claim every character: Text {
     result.has(character)
-      == (@characters.reach.get(character) == :unreachable or any list in @lists {
+      == (@characters.reach.get(character) is some(:unreachable(_)) or any list in @lists {
         any word in list.words { lacks(word, character) }
       })
   }
@@ -203,7 +203,8 @@ pub fn Report.untypable(self) -> NeededBy {
     invariant every character: Text {
       needed_by.has(character)
         == (from_words.has(character)
-          or (@characters.reach.get(character) == :unreachable and not _rest.has(character)))
+          or (@characters.reach.get(character) is some(:unreachable(_))
+            and not _rest.has(character)))
     }
 
     invariant every character: Text {
@@ -212,7 +213,7 @@ pub fn Report.untypable(self) -> NeededBy {
       }
     }
 
-    if reach is :unreachable and not needed_by.has(text) { needed_by[text] = Set() }
+    if reach is :unreachable(_) and not needed_by.has(text) { needed_by[text] = Set() }
   }
 
   needed_by

@@ -1,6 +1,7 @@
 // Writes a report for people to read.
 import printf
 import unicode
+import ./characters { Reach }
 import ./keyboard { Key, Keyboard, Layer, Pairs, layer_after, main_layer, next_layer }
 import ./report { Report, WordList }
 
@@ -10,7 +11,7 @@ pub fn write(report: Report) -> Text {
   var sections: List<Text> = [
     regions_table(report),
     layer_list(report.keyboard),
-    character_list(report),
+    character_list(report.keyboard, report.characters.reach),
   ]
   for list in report.lists { sections.push(word_list(report.keyboard, list)) }
   untypable = report.untypable()
@@ -71,14 +72,14 @@ fn quoted_pairs(pairs: Pairs) -> Text {
   quoted(pairs.map((letter, changed) => "{letter}{changed}").join(" "))
 }
 
-fn character_list(report: Report) -> Text {
+fn character_list(keyboard: Keyboard, reaches: Map<Text, Reach>) -> Text {
   var text = "Characters\n"
-  for character, reach in report.characters.reach {
+  for character, reach in reaches {
     how = match reach {
-      :taps(taps) => tap_labels(report.keyboard, taps)
-      _ if report.characters.need_accents.has(character) => "can't be made by itself"
-      :with_other_text => "only after typing something else"
-      :unreachable => "only on a layer that can't be reached"
+      :taps(taps) => tap_labels(keyboard, taps)
+      :provided(:accent_result) | :unreachable(:accent_result) => "can't be made by itself"
+      :provided(:key_text) => "only after typing something else"
+      :unreachable(:key_text) => "only on a layer that can't be reached"
     }
 
     text += "  {quoted(character)}  {how}\n"
