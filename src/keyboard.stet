@@ -24,6 +24,7 @@ pub data Layer { name: Text, keys: List<Key>, after_typing: Size }
 
 pub type Keyboard { pub readonly layers: List<Layer> }
   claim are_linked(@layers)
+  // Every layer has a way back to the main one.
   claim every layer in 0..@layers.size { has_way_back(@layers, layer) }
 
 pub data NoWayBack { layers: List<Size> }

@@ -49,6 +49,7 @@ pub spec fn are_apart(a: Region, b: Region) -> Bool {
 }
 
 // Each region is to the left of the later ones in its row, and above all the other later ones.
+// So no two overlap.
 spec fn are_in_rows(regions: [Region]) -> Bool {
   every j in 0..regions.size {
     every i in 0..j { comes_before(regions[i], regions[j]) }
@@ -93,12 +94,6 @@ pub fn scale(picture: Picture, size: ScreenSize) -> List<Region> {
   claim if succeeds { are_in_rows(result) }
   claim if succeeds {
     every region in result { fits(region, size) }
-  }
-
-  claim if succeeds {
-    every j in 0..result.size {
-      every i in 0..j { are_apart(result[i], result[j]) }
-    }
   }
 
   // A size is only refused for a key that would get no pixels.

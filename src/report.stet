@@ -1,7 +1,7 @@
 // Everything that the command has to say, whichever format it's written in.
 import unicode
 import ./accents { Accents }
-import ./characters { Characters, has_provider, has_reachable_key, is_accounted_for, is_missing }
+import ./characters { Characters, has_provider, is_accounted_for, is_missing }
 import ./drawing { Drawing }
 import ./invisible { after_byte_order_marks, without_direction_marks }
 import ./keyboard { Keyboard }
@@ -26,12 +26,14 @@ pub type Report {
   pub readonly lists: List<WordList> = [],
 }
   claim every layer in @keyboard.layers { layer.keys.size == @regions.size }
+  // Touch regions stay within the requested size, and never overlap.
   claim every region in @regions { regions.fits(region, @size) }
   claim every j in 0..@regions.size {
     every i in 0..j { regions.are_apart(@regions[i], @regions[j]) }
   }
   claim identical(@accents.layers, @keyboard.layers)
   claim identical(@characters.layers, @keyboard.layers)
+  // Every reported tap sequence types exactly its word.
   claim every list in @lists {
     every word in list.words { is_right(@keyboard, word) }
   }
@@ -128,6 +130,8 @@ pub fn Report.add_list(edit self, name: Str, contents: Str) {
 // Direction marks go first, since one can hide a byte order mark from `text_file.lines`, keep a
 // space from being trimmed, or come between a letter and its accent.
 fn read_word(line: Str) -> Text {
+  claim result == word_on(line)
+
   unmarked = without_direction_marks(line)
   unicode.nfc(unicode.trim(after_byte_order_marks(unmarked)))
 }
@@ -159,7 +163,6 @@ pub fn Report.untypable(self) -> NeededBy {
   // Nobody is sent to add a key that pupils already have.
   claim every character, _ in result {
     not can_be_typed(@keyboard.layers, character)
-      and not has_reachable_key(@keyboard.layers, character)
       and not has_provider(@keyboard.layers, letters_of(character))
   }
 
@@ -178,7 +181,6 @@ pub fn Report.untypable(self) -> NeededBy {
     }
   }
 
-  proof characters.keys_provide_their_texts(@keyboard.layers)
   var needed_by = NeededBy()
   for at, list in @lists {
     invariant every character: Text {

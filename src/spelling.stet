@@ -81,14 +81,9 @@ const start = Place { typed: 0, stand_in: none, layer: main_layer, waiting: none
 // enough, since a caps lock only pays off later, and a key such as "ch" may lead to a dead end.
 pub fn shortest_taps(keyboard: Keyboard, accents: Accents, text: Str) -> List<Int>? {
   proved require identical(accents.layers, keyboard.layers)
-  claim if result is some(taps) {
-    spells(keyboard.layers, fresh_tablet(), taps, letters_of(text))
-  }
-
-  claim every other: Route {
-    if spells(keyboard.layers, fresh_tablet(), other.taps, letters_of(text)) {
-      result is some(taps) and taps.size <= other.taps.size
-    }
+  claim match result {
+    some(taps) => are_quickest(keyboard.layers, taps, text)
+    none => not can_be_typed(keyboard.layers, text)
   }
 
   word = text.char_list()

@@ -52,7 +52,7 @@ pub fn read(line: Str) -> Statement {
 }
 
 fn is_blank_or_comment(line: Str) -> Bool {
-  content = unicode.trim_where(line, is_ascii_space)
+  content = unicode.split_prefix_where(line, is_ascii_space).1
   content.is_empty() or content.starts_with("#")
 }
 

@@ -64,6 +64,7 @@ proof fn each_tap_provides(layers: [Layer], word: [Char]) {
   }
 }
 
+// This is why a claim that a text has no provider needn't add that no reachable key types it.
 pub proof fn keys_provide_their_texts(layers: [Layer]) {
   claim every text: Text {
     if has_reachable_key(layers, text) { has_provider(layers, letters_of(text)) }
