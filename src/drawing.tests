@@ -1,4 +1,5 @@
-import ./model
+import ./random_keyboards { describe, draw, heading, rough_sketches, sketches }
+import ./respelling
 
 // Each layer's actions, for a drawing whose lines are separated by slashes.
 fn actions(lines: Str) -> List<List<Action>> {
@@ -62,14 +63,14 @@ test "layers with no way back are named" {
 }
 
 test "a random keyboard's rejection names just the layers with no way back" (seed: u64) {
-  for sketch in model.sketches(seed) {
-    (text, stranded) = (sketch.draw(), sketch.stranded_layers())
+  for sketch in sketches(seed) {
+    (text, stranded) = (draw(sketch), sketch.stranded_layers())
     first = stranded.first() else {
       expect rejection(text) == "accepted"
       continue
     }
 
-    index = text.lines().find("layer {sketch.heading(first)}") else panic("every layer is drawn")
+    index = text.lines().find("layer {heading(sketch, first)}") else panic("every layer is drawn")
     names = stranded.map(layer => "l{layer}").join(", ")
     subject = if stranded.size == 1 { "layer {names} has" } else { "layers {names} have" }
     expect rejection(text) == "{index + 1}: {subject} no way back to layer l0"
@@ -77,14 +78,15 @@ test "a random keyboard's rejection names just the layers with no way back" (see
 }
 
 test "a random keyboard is rejected at its first key that's only defined elsewhere" (seed: u64) {
-  for sketch in model.rough_sketches(seed) {
+  for sketch in rough_sketches(seed) {
     (layer, at) = sketch.unclear_keys().first() else continue
-    (text, label, spot) = (sketch.draw(), sketch.layers[layer].labels[at], sketch.spots[at])
+    (text, label, spot) = (draw(sketch), sketch.layers[layer].labels[at], sketch.spots[at])
     other = sketch.layer_where_it_opens_or_sends(label) else panic("that's why the key is unclear")
     lines = text.lines()
-    [top, other_top] = [layer, other].filter_map(each => lines.find("layer {sketch.heading(each)}"))
-      else panic("every layer is drawn")
-    below = lines[other_top..].find("key {model.describe(label, sketch.effect(other, label))}")
+    [top, other_top] = [layer, other].filter_map(
+      each => lines.find("layer {heading(sketch, each)}")
+    ) else panic("every layer is drawn")
+    below = lines[other_top..].find("key {describe(label, sketch.effect(other, label))}")
       else panic("every key line is drawn")
     expect rejection(text)
       == "{top + 2 + spot.row}:{spot.left + 1}: [{label}] needs a `key` line, "
@@ -101,21 +103,21 @@ fn expect_same_meaning(changed: Str, plain: Str) {
 }
 
 test "a drawing means the same, however it was saved" (seed: u64) {
-  for sketch in model.sketches(seed) {
-    plain = "# A comment\n\n{sketch.draw()}"
-    expect_same_meaning(model.saved_another_way(plain, seed), plain)
+  for sketch in sketches(seed) {
+    plain = "# A comment\n\n{draw(sketch)}"
+    expect_same_meaning(respelling.saved_another_way(plain, seed), plain)
   }
 }
 
 test "a drawing means the same, whatever spaces its key and layer lines have" (seed: u64) {
-  for sketch in model.sketches(seed) {
-    expect_same_meaning(model.spaced_another_way(sketch.draw(), seed), sketch.draw())
+  for sketch in sketches(seed) {
+    expect_same_meaning(respelling.spaced_another_way(draw(sketch), seed), draw(sketch))
   }
 }
 
 test "a drawing means the same with left-to-right marks outside its rows' keys" (seed: u64) {
-  for sketch in model.sketches(seed) {
-    expect_same_meaning(sketch.draw_with_marks(seed), sketch.draw())
+  for sketch in sketches(seed) {
+    expect_same_meaning(respelling.drawn_with_marks(sketch, seed), draw(sketch))
   }
 }
 
@@ -161,7 +163,7 @@ test "a left-to-right mark is rejected on a line that isn't a row" {
 
 test "other direction marks are rejected in a row" {
   row = each("~*[a]", "[a]~*[b]", "[a]*~")
-  for c in "\u{61c}\u{200f}\u{202a}\u{202b}\u{202c}\u{202d}\u{202e}\u{2066}\u{2067}\u{2068}\u{2069}".chars {
+  for c in respelling.direction_marks.replace("\u{200e}", "").chars {
     expect rejection("layer main/" + marked(row).replace("*", "{c}"))
       .starts_with("2: this line has the control character U+{Int(c).hex(4).upper_ascii()}")
   }
@@ -251,7 +253,7 @@ test "a malformed key line is rejected" {
 test "an accent key's pairs are composed, and any spaces may come between or around them" {
   pairs = Map.of_pairs([('e', 'é'), ('#', '♯'), ('é', '😀')])
   lines = "key [´]~changes~next~\"~ee\u{301}~~#♯~é😀~\"/layer main/[´]"
-  for space in model.spaces.chars {
+  for space in respelling.spaces.chars {
     spaced = lines.replace("~", "{space}")
     expect actions(spaced) == [[:changes_next(pairs)]]
     expect actions(spaced.replace("next", "last")) == [[:changes_last(pairs)]]
@@ -411,7 +413,7 @@ test "a comment at the end of any line is rejected at that line" (fragments: Lis
   ]
   expect rejection(lines.join("/")) == "accepted"
   for at in 0..lines.size {
-    for space in model.line_spaces.chars {
+    for space in respelling.line_spaces.chars {
       var changed = copy lines
       changed[at] += "{space}{comment}"
       expect rejection(changed.join("/")).starts_with("{at + 1}:")
@@ -425,7 +427,7 @@ test "a key's text can hold quotes, spaces and #" {
 }
 
 test "a key types a quoted space of any kind, unless it follows a quote" {
-  for space in model.line_spaces.chars {
+  for space in respelling.line_spaces.chars {
     text = "{space}a{space}\"b{space}"
     expect actions("key [a] types \"{text}\"/layer main/[a]") == [[:types(unicode.nfc(text))]]
     expect rejection("key [a] types \"a\"{space}b\"/layer main/[a]")
@@ -436,7 +438,7 @@ test "a key types a quoted space of any kind, unless it follows a quote" {
 test "an unusual space isn't an ordinary one in a label, a row or a line of its own" {
   expect actions("key [a\u{a0}b] sends x/key [a b] sends y/layer main/[a\u{a0}b][a b]")
     == [[:sends("x"), :sends("y")]]
-  for space in model.spaces.trim().chars {
+  for space in respelling.spaces.trim().chars {
     expect rejection("layer main/[a]{space}[b]") == "2:4: only spaces can come between keys"
     expect rejection("layer main/[a]{space}") == "2:4: only spaces can come between keys"
     for rest in ["[a]", "# A comment", ""] {
@@ -446,7 +448,7 @@ test "an unusual space isn't an ordinary one in a label, a row or a line of its 
 }
 
 test "a zero-width space isn't a space in a label, a row or a pair" {
-  for c in model.zero_width_spaces.chars {
+  for c in respelling.zero_width_spaces.chars {
     expect actions("key [a{c}] sends x/layer main/[a{c}][a][{c}]")
       == [[:sends("x"), :types("a"), :types("{c}")]]
     expect rejection("layer main/[a]{c}[b]") == "2:4: only spaces can come between keys"

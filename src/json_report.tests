@@ -1,12 +1,13 @@
 // Compares the JSON for random keyboards with a model that tries every tap.
 import ./drawing
-import ./model { Screen, Sketch, missing_letters, short_words, usable_sketches }
+import ./model { Screen, Sketch, missing_letters, short_words }
+import ./random_keyboards { draw, usable_sketches }
 import ./regions { Pixels, ScreenSize }
 
 const screen_size = ScreenSize { width: 101, height: 34 }
 
 fn document_for(sketch: Sketch, min_width: Pixels = 1) -> Document {
-  var report = Report.new(drawing.read(sketch.draw()), screen_size, min_width)
+  var report = Report.new(drawing.read(draw(sketch)), screen_size, min_width)
   report.add_list("words", short_words().join("\n"))
   json.decode<Document>(write(report))
 }

@@ -1,5 +1,6 @@
 import ./drawing
 import ./model
+import ./random_keyboards { draw, usable_sketches }
 
 fn boxes(lines: [Str], width: Pixels, height: Pixels) -> List<(Int, Int, Int, Int)> {
   scale(Picture.of(lines), ScreenSize { width, height }).map(r => (r.x, r.y, r.width, r.height))
@@ -99,8 +100,8 @@ test "the largest minimum width doesn't overflow" {
 
 test "keys are widened as the model's are, unless a pixel would be shared or outside" (seed: u64) {
   size = ScreenSize { width: 61, height: 4 }
-  for sketch in model.usable_sketches(seed) {
-    scaled = scale(drawing.read(sketch.draw()).picture, size)
+  for sketch in usable_sketches(seed) {
+    scaled = scale(drawing.read(draw(sketch)).picture, size)
     for min_width in 1..=size.width + 1 {
       expected = sketch.boxes(size.width, size.height).map(box => model.widened(box, min_width))
       wider = widen(scaled, size, min_width) catch _ {

@@ -1,4 +1,5 @@
 import ./model
+import ./respelling
 
 fn words_in(contents: Str) -> List<Word> {
   var report = Report.new(drawing.read("layer main\n[a][b]"), ScreenSize { width: 9, height: 9 })
@@ -8,13 +9,13 @@ fn words_in(contents: Str) -> List<Word> {
 
 test "a list has the same words on the same lines, however it was saved" (seed: u64) {
   plain = model.short_words().join("\n") + "\n\n a \n"
-  expect words_in(model.saved_another_way(plain, seed)) == words_in(plain)
+  expect words_in(respelling.saved_another_way(plain, seed)) == words_in(plain)
 }
 
 test "direction marks never change a word, its line or its taps" (seed: u64) {
   lines = model.short_words().join("\n") + "\n\n a \ne\u{301}\nb\u{301}\u{323}\n"
-  plain = model.saved_another_way(lines, seed)
-  expect words_in(model.with_direction_marks(plain, seed)) == words_in(plain)
+  plain = respelling.saved_another_way(lines, seed)
+  expect words_in(respelling.with_direction_marks(plain, seed)) == words_in(plain)
 }
 
 test "a mark doesn't hide a byte order mark, or join two line endings" {

@@ -1,11 +1,12 @@
 // Reads the text for random keyboards as a teacher would, and tries it on the model's tablet.
 import ./drawing
-import ./model { Screen, Sketch, missing_letters, short_words, usable_sketches }
+import ./model { Screen, Sketch, missing_letters, short_words }
+import ./random_keyboards { describe, draw, heading, usable_sketches }
 import ./regions { ScreenSize }
 
 // The lines of each part of the report.
 fn sections_for(sketch: Sketch) -> List<List<Text>> {
-  var report = Report.new(drawing.read(sketch.draw()), ScreenSize { width: 1003, height: 200 })
+  var report = Report.new(drawing.read(draw(sketch)), ScreenSize { width: 1003, height: 200 })
   report.add_list("words", short_words().join("\n"))
   write(report).split_text("\n\n").map(section => section.lines().map(line => "{line}"))
 }
@@ -81,11 +82,11 @@ test "the table and the layers say where each key is, and what it does" (seed: u
 
     var expected = List<Text>()
     for number, layer in sketch.layers {
-      expected.push("Layer {sketch.heading(number)}")
+      expected.push("Layer {heading(sketch, number)}")
       for label in Set.of(layer.labels) {
         effect = sketch.effect(number, label)
         if effect is :nothing or effect == :types(label) { continue }
-        expected.push("  {model.describe(label, effect)}")
+        expected.push("  {describe(label, effect)}")
       }
     }
 
