@@ -1,8 +1,7 @@
 import ./drawing
 
-// The drawing's lines are separated by slashes.
 fn characters_of(lines: Str) -> Characters {
-  keyboard = drawing.read(lines.replace("/", "\n")).keyboard
+  keyboard = drawing.read_slashed(lines).keyboard
   Characters.of(keyboard, Accents.of(keyboard))
 }
 

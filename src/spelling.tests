@@ -1,8 +1,7 @@
 import ./drawing
 
-// The drawing's lines are separated by slashes.
 fn taps_for(lines: Str, word: Str) -> List<Int>? {
-  keyboard = drawing.read(lines.replace("/", "\n")).keyboard
+  keyboard = drawing.read_slashed(lines).keyboard
   shortest_taps(keyboard, Accents.of(keyboard), word)
 }
 
