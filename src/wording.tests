@@ -61,15 +61,11 @@ test "a comment ends with its line, even if that's at a lone CR" {
 }
 
 test "a remark after a key's text isn't typed, even if it ends in a quote" {
-  remark = each(`  # was ".org"`, `#".org"`, ` or ".org"`)
-  expect rejection(`key [.com] types ".com"` + remark + "/layer main/[.com]")
-    .starts_with("1: expected `key [LABEL]`")
-}
-
-test "a remark that's set off by a no-break or wide space is rejected" {
-  space = each("\u{a0}", "\u{3000}")
-  expect rejection("key [c] types \".com\"{space}# was \".org\"/layer main/[c]")
-    .starts_with("1: expected `key [LABEL]`")
+  after_each_space = respelling.line_spaces.char_list().map(space => "{space}# was \".org\"")
+  for remark in after_each_space + [`  # was ".org"`, `#".org"`, ` or ".org"`] {
+    expect rejection("key [.com] types \".com\"{remark}/layer main/[.com]")
+      .starts_with("1: expected `key [LABEL]`")
+  }
 }
 
 table Fragment | text: Str {
@@ -107,37 +103,32 @@ test "a comment at the end of any line is rejected at that line" (fragments: Lis
 
 // ## Spaces
 
-test "a no-break or wide space isn't part of a command" {
-  space = each("\u{a0}", "\u{3000}")
-  expect actions("key [c] sends enter{space}/layer main/[c]") == [[:sends("enter")]]
-}
-
-test "no-break and wide spaces separate the words of key and layer lines" {
-  lines = [
-    "key\u{a0}[c]\u{3000}sends\u{a0}enter\u{3000}",
-    "key [_] types\u{3000}\"\u{a0}\"\u{a0}",
-    "key [+] opens #+=\u{a0}",
-    "layer\u{3000}main\u{a0}",
-    "[a][_][c][+]",
-    "layer #+=\u{a0}returns to\u{3000}main",
-    "[!][_][c][ ]",
-  ].join("\n")
-  expect actions(lines) == [
-    [:types("a"), :types("\u{a0}"), :sends("enter"), :opens(1)],
-    [:types("!"), :types("\u{a0}"), :sends("enter"), :blank],
-  ]
-  expect drawing.read(lines).keyboard.layers.map(layer => "{layer.name} {layer.after_typing}")
-    == ["main 0", "#+= 0"]
-}
-
-test "a key line can still type such a space" {
-  expect actions("key [_] types \"\u{a0}\"/layer main/[_]") == [[:types("\u{a0}")]]
+test "every kind of space separates the words of key and layer lines, and is in no name" {
+  for space in respelling.line_spaces.chars {
+    lines = """
+      key{space}[c]{space}sends{space}enter{space}
+      key [_] types{space}"\u{a0}"{space}
+      key [+] opens #+={space}
+      layer{space}main{space}
+      [a][_][c][+]
+      layer #+={space}returns to{space}main
+      [!][_][c][ ]
+      """
+    expect actions(lines) == [
+      [:types("a"), :types("\u{a0}"), :sends("enter"), :opens(1)],
+      [:types("!"), :types("\u{a0}"), :sends("enter"), :blank],
+    ]
+    expect drawing.read(lines).keyboard.layers.map(layer => "{layer.name} {layer.after_typing}")
+      == ["main 0", "#+= 0"]
+  }
 }
 
 test "a key types a quoted space of any kind, unless it follows a quote" {
   for space in respelling.line_spaces.chars {
-    text = "{space}a{space}\"b{space}"
-    expect actions("key [a] types \"{text}\"/layer main/[a]") == [[:types(unicode.nfc(text))]]
+    for text in ["{space}", "{space}a{space}\"b{space}"] {
+      expect actions("key [a] types \"{text}\"/layer main/[a]") == [[:types(unicode.nfc(text))]]
+    }
+
     expect rejection("key [a] types \"a\"{space}b\"/layer main/[a]")
       .starts_with("1: expected `key [LABEL]`")
   }
@@ -177,51 +168,58 @@ test "a tab or another control character isn't a space" {
 
 // ## Direction marks
 
-// Puts a left-to-right mark in place of each ~.
-fn marked(lines: Str) -> Text { lines.replace("~", "\u{200e}") }
+const ltr = "\u{200e}"  // the left-to-right mark
 
 test "a Hebrew row runs left to right, and its marks take no column" {
-  drawn = drawing.read(marked("layer main\n~[ ש ]~~[ ל ]~[ ו ]~\n ~ [ ם ] ~ [ א ]"))
+  drawn =
+    drawing.read("layer main\n{ltr}[ ש ]{ltr}{ltr}[ ל ]{ltr}[ ו ]{ltr}\n {ltr} [ ם ] {ltr} [ א ]")
   expect drawn.picture.keys.map(key => copy key.label).join("") == "שלוםא"
   expect drawn.picture.keys.map(key => Int(key.slot.left)) == [0, 5, 10, 2, 9]
-  expect rejection(marked("layer main/~[ש]~ x")) == "2:5: only spaces can come between keys"
+  expect rejection("layer main/{ltr}[ש]{ltr} x") == "2:5: only spaces can come between keys"
 }
 
 test "marks outside a row's keys don't change why or where it's rejected" {
   lines = each(
-    "~[a]",
-    "layer main/~[a]~ x~ ~[b]~",
-    "layer main/~[a]~]",
-    "layer main/~[a]~[b ~[c]~",
-    "layer main/~[a]~[shift]~",
-    "layer main/~\t~[a]",
-    "layer main/~[a]~\u{a0}",
-    "layer main/[a][b]/layer up/~[A]~[B ]",
+    "{ltr}[a]",
+    "layer main/{ltr}[a]{ltr} x{ltr} {ltr}[b]{ltr}",
+    "layer main/{ltr}[a]{ltr}]",
+    "layer main/{ltr}[a]{ltr}[b {ltr}[c]{ltr}",
+    "layer main/{ltr}[a]{ltr}[shift]{ltr}",
+    "layer main/{ltr}\t{ltr}[a]",
+    "layer main/{ltr}[a]{ltr}\u{a0}",
+    "layer main/[a][b]/layer up/{ltr}[A]{ltr}[B ]",
   )
-  expect rejection(marked(lines)) != "accepted"
-  expect rejection(marked(lines)) == rejection(lines.replace("~", ""))
+  expect rejection(lines) != "accepted"
+  expect rejection(lines) == rejection(lines.replace(ltr, ""))
 }
 
 test "a left-to-right mark is rejected anywhere inside a key" {
   key = each("[]", "[ ]", "[ a ]", "[[]", "[]]", "[ [ ]", "[ ] ]")
   for at in 1..key.size {
-    expect rejection(marked("layer main/{key[..at]}~{key[at..]}"))
+    expect rejection("layer main/{key[..at]}{ltr}{key[at..]}")
       == "2: this line has the control character U+200E, which a drawing can't hold"
   }
 }
 
 test "a left-to-right mark is rejected on a line that isn't a row" {
-  line =
-    each("~", "~# A comment", "~layer up", "layer up~", "key ~[a] sends x", `key [a] types "~"`)
-  expect rejection(marked("layer main/[a]/{line}"))
+  line = each(
+    "{ltr}",
+    "{ltr}# A comment",
+    "{ltr}layer up",
+    "layer up{ltr}",
+    "key {ltr}[a] sends x",
+    "key [a] types \"{ltr}\"",
+  )
+  expect rejection("layer main/[a]/{line}")
     == "3: this line has the control character U+200E, which a drawing can't hold"
 }
 
 test "other direction marks are rejected in a row" {
-  row = each("~*[a]", "[a]~*[b]", "[a]*~")
-  for c in respelling.direction_marks.replace("\u{200e}", "").chars {
-    expect rejection("layer main/" + marked(row).replace("*", "{c}"))
-      .starts_with("2: this line has the control character U+{Int(c).hex(4).upper_ascii()}")
+  for c in respelling.direction_marks.replace(ltr, "").chars {
+    for row in ["{ltr}{c}[a]", "[a]{ltr}{c}[b]", "[a]{c}{ltr}"] {
+      expect rejection("layer main/{row}")
+        .starts_with("2: this line has the control character U+{Int(c).hex(4).upper_ascii()}")
+    }
   }
 }
 
@@ -238,11 +236,11 @@ fn is_refused_as_pair(text: Str) -> Bool {
 
 test "an accent key's pairs are composed, and any spaces may come between or around them" {
   pairs = Map.of_pairs([('e', 'é'), ('#', '♯'), ('é', '😀')])
-  lines = "key [´]~changes~next~\"~ee\u{301}~~#♯~é😀~\"/layer main/[´]"
   for space in respelling.spaces.chars {
-    spaced = lines.replace("~", "{space}")
-    expect actions(spaced) == [[:changes_next(pairs)]]
-    expect actions(spaced.replace("next", "last")) == [[:changes_last(pairs)]]
+    line = "key [´] changes next \" ee\u{301}  #♯ é😀 \"".replace(" ", "{space}")
+    lines = "{line}/layer main/[´]"
+    expect actions(lines) == [[:changes_next(pairs)]]
+    expect actions(lines.replace("next", "last")) == [[:changes_last(pairs)]]
   }
 }
 
