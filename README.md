@@ -1,32 +1,9 @@
 # keydraw
 
-Turns text pictures of a tablet keyboard into touch regions and layers, and checks that pupils can type every word on their class lists.
+keydraw is a command for a school district that draws its tablet keyboards in text. It turns a drawing into touch regions and layers, and checks that pupils can type every word on their class lists. It gives the fewest taps for each word, and names any characters that the keyboard lacks.
 
-    stet build    # writes tmp/main
-    tmp/main examples/school.txt examples/class-4.txt --size 1000x320
-
-Give it a drawing, any number of word lists, and the keyboard's size in pixels. A list has a word or a phrase on each line. It prints the touch regions, the layers, how each character is reached, and then:
-
-    Words in examples/class-4.txt
-      because           [b][e][c][a][u][s][e]
-      Monday            [⇧][M][o][n][d][a][y]
-      …
-      café              [c][a][f][áé][é]
-      …
-      sœur              can't be typed: no key for "œ"
-
-    Characters that can't be typed
-      "œ"  U+0153  needed by 1 word
-
-    9 of 10 words can be typed.
-
-A missing character is one code point of the word's composed form (NFC), so the report names the key to add. Without a key for its vowel sign, फूल lacks just "ू". A composed letter such as "é" stays whole.
-
-Direction marks (U+061C, U+200E, U+200F, U+202A to U+202E and U+2066 to U+2069) are dropped from anywhere in a list's line, before it's trimmed and composed. Other invisible characters, such as joiners, soft hyphens and U+200B, stay in the word, since a key can type them.
-
-It exits with 0 if every word can be typed, and with 1 if one can't. It exits with 2, and prints no report, if the drawing is rejected, a file can't be read as UTF-8, the size is too small to give every key a pixel, or a key has no room for `--min-width`. It exits with 3 if the report couldn't be written.
-
-## Drawing a keyboard
+## Checking a list
+This drawing, examples/small.txt, has a main layer and a shift layer. Each pair of brackets is a key.
 
     # Lines like this one are comments.
     key [space] types " "
@@ -42,32 +19,77 @@ It exits with 0 if every word can be typed, and with 1 if one can't. It exits wi
       [ up ][   space  ]
     key [up] opens main
 
+A list has a word or a phrase on each line. This one is examples/words.txt.
+
+    baa
+    A cab
+    bad
+
+Build the command, and give it the drawing, any number of lists, and the keyboard's size in pixels.
+
+    stet build
+    tmp/main examples/small.txt examples/words.txt --size 220x100
+
+It prints this report, and exits with 1 because "bad" can't be typed.
+
+    Touch regions in 220x100 pixels
+    key    x   y  width  height  main     shift
+      0    0   0     50      50  [a]      [A]
+      1   50   0     50      50  [b]      [B]
+      2  100   0     50      50  [c]      []
+      3  150   0     70      50  [del]    [del]
+      4   20  50     60      50  [up]     [up]
+      5   80  50    120      50  [space]  [space]
+
+    Layer main
+      [del] sends backspace
+      [up] opens shift
+      [space] types " "
+    Layer shift returns to main
+      [del] sends backspace
+      [up] opens main
+      [space] types " "
+
+    Characters
+      "a"  [a]
+      "b"  [b]
+      "c"  [c]
+      " "  [space]
+      "A"  [up][A]
+      "B"  [up][B]
+
+    Words in examples/words.txt
+      baa               [b][a][a]
+      A cab             [up][A][space][c][a][b]
+      bad               can't be typed: no key for "d"
+
+    Characters that can't be typed
+      "d"  U+0064  needed by 1 word
+
+    2 of 3 words can be typed.
+
+It exits with 0 if every word can be typed. It exits with 2, and prints no report, if an option is wrong, a file can't be read as UTF-8, the drawing is rejected, the size is too small to give every key a pixel, or a key has no room for `--min-width`. It exits with 3 if the report couldn't be written.
+
+For a full keyboard with accents and numbers, try examples/school.txt with examples/class-4.txt.
+
+## Drawing a keyboard
 - **Keys** are drawn in brackets, a row to a line. A wider drawing makes a wider key, and spaces stagger a row or leave a gap. A key with one character types it, even `[ [ ]` or `[ ] ]`. A blank key does nothing.
-- **A sign on a dotted circle** (U+25CC), such as `[ ◌ू ]`, types only the sign, unless a `key` line says otherwise. Both reports keep its label, and say what it types. `[◌]` types the circle.
-- **Layers** each have a picture, and the first is the main keyboard. Every picture has to have its keys in the same rows and columns. A layer stays until a key opens another. With `returns to LAYER`, it also gives way to that layer as soon as a key types something, or an accent key is tapped.
+- **Layers** each have a picture, and the first is the main keyboard. Every picture has to have its keys in the same rows and columns. A layer stays until a key opens another. With `returns to LAYER`, it also gives way to that layer as soon as a key types something, or an accent key is tapped. A layer with no way back to the main one is rejected.
 - **`key` lines** give any label a meaning: `types "TEXT"`, `opens LAYER`, or `sends COMMAND` for the tablet to act on. They also make accent keys, as below. Above the first layer, they apply to all layers. Under a `layer` line, they apply to that one, and win over the shared ones.
 - **A label that `opens` or `sends` under one layer** needs a `key` line on every layer that has it, that layer's own or a shared one. Otherwise the drawing is rejected at that key. If it's meant to type there, say so, as in `key [1] types "1"`.
-
-In a `key` or `layer` line, outside the label and the quoted text, these all count as spaces: U+0020, U+00A0, U+1680, U+2000 to U+200A, U+202F, U+205F and U+3000, and the zero-width U+200B, U+2060 and U+FEFF. A key types any that are inside its text, but the line is rejected if one comes just after a quote there. A remark needs a line of its own.
+- **A comment** begins with #, and needs a line of its own.
 
 ### Accent keys
 
     key [´] changes next "aá eé EÉ"
     key [゛] changes last "はば ばぱ ぱは"
 
-The quotes hold one or more pairs, with spaces between them, though not zero-width ones. A pair is a letter and then its result, which have to differ. No letter may begin two pairs, and no pair may hold a quote.
+The quotes hold one or more pairs, with spaces between them. A pair is a letter and then its result, which have to differ. No letter may begin two pairs, and no pair may hold a quote.
 
-Each half of a pair has to be one code point when it's composed (NFC) by itself, so "e", "e", U+0301 is e to é. If several cuts give that, the earliest counts. A pair is rejected if none does, or if the whole of it composes to one code point. **A letter that NFC splits can't be in a pair,** such as Hindi ज़ (U+095B). Give it, or its dot, a key that types it.
-
-- **`changes next`** types nothing, and waits for a key that types text. That text's first code point becomes its result, if it has one, and the wait ends either way. Another `changes next` key replaces the waiting accent. Layer keys, blank keys and `changes last` keys leave it waiting, so the example keyboard types É by `[áé][´][⇧][E]`.
+- **`changes next`** types nothing, and waits for a key that types text. That text's first code point becomes its result, if it has one, and the wait ends either way. Another `changes next` key replaces the waiting accent. Layer keys, blank keys and `changes last` keys leave it waiting, so examples/school.txt types É by `[áé][´][⇧][E]`.
 - **`changes last`** turns the last code point typed so far into its result, if it has one. It works on a changed letter too, so `[は][゛][゛]` types ぱ.
 
 A word starts with no accent waiting, and has to end with none. A letter isn't reported as missing if reachable accent keys could make it from a reachable key. So with ´ but no E, École lacks "É". The report's characters include every pair's result, and one that has no taps and no reachable key of its own "can't be made by itself".
-
-### Hebrew and Arabic rows
-A row always runs left to right in the file's order, so its first key is the leftmost on the tablet. An editor may show a Hebrew or Arabic row reversed. **A picture that looks right there then gives a mirrored keyboard, with no warning.**
-
-To have the editor show the keys in their real order, put a left-to-right mark (U+200E) before each key and after the last. A row may have any number of those marks outside its keys. They take no column, and never change the answer. One inside a key's brackets, or in a `key` or `layer` line, is rejected, and so are all other direction marks.
 
 ## Widening narrow keys
 `--min-width PIXELS` widens each touch region that's narrower than PIXELS, which is a whole number of at least 1. Half of the extra width goes on each side, and an odd pixel goes on the right.
@@ -81,7 +103,7 @@ At `--size 230x60`, this comma has x 100 and width 30. With `--min-width 45`, bo
 
     keydraw: --min-width 71 is too wide for 230x60: key 2 [b] would go outside the keyboard
 
-Ask for a smaller width, or draw that key wider or with more space beside it. Keys are numbered from 0, as in the report.
+Keys are numbered from 0, as in the report. Ask for a smaller width, draw that key wider, or leave more space between it and its neighbors. **A margin gives a key at the keyboard's side no room,** since the picture is stretched until its outermost keys reach the sides.
 
 ## JSON
 With `--json`, the same report is one JSON object. Keys and layers are numbered from 0, and a tap is a key's number.
@@ -106,7 +128,30 @@ With `--json`, the same report is one JSON object. Keys and layers are numbered 
 
 It has to count in code points, and not in UTF-16 units or whole syllables, and it mustn't compose or normalize the text.
 
+## Fine points of Unicode
+
+### Letters and their marks
+Words and keys are both put in Unicode's composed form (NFC), and then compared exactly. A missing character is one code point of the word's composed form, so the report names the key to add. Without a key for its vowel sign, फूल lacks just "ू". A composed letter such as "é" stays whole.
+
+A sign on a dotted circle (U+25CC), such as `[ ◌ू ]`, types only the sign, unless a `key` line says otherwise. Both reports keep its label, and say what it types. `[◌]` types the circle.
+
+Each half of an accent key's pair has to be one code point when it's composed (NFC) by itself, so "e", "e", U+0301 is e to é. If several cuts give that, the earliest counts. A pair is rejected if none does, or if the whole of it composes to one code point. **A letter that NFC splits can't be in a pair,** such as Hindi ज़ (U+095B). Give it, or its dot, a key that types it. A pair that's written as U+091C U+093C looks just like U+095B, but it's accepted, and turns the letter ज into its dot.
+
+### Spaces and invisible characters
+In a `key` or `layer` line, outside the label and the quoted text, these all count as spaces: U+0020, U+00A0, U+1680, U+2000 to U+200A, U+202F, U+205F and U+3000, and the zero-width U+200B, U+2060 and U+FEFF. A key types any that are inside its text, but the line is rejected if one comes just after a quote there. The zero-width ones don't separate an accent key's pairs.
+
+**An invisible character that isn't one of those spaces can get a remark typed,** if it comes just after a quote. The line `key [c] types ".com" # was ".org"` is rejected. But with a soft hyphen (U+00AD) after `".com"` it's accepted, and the key types everything between the first quote and the last.
+
+Direction marks (U+061C, U+200E, U+200F, U+202A to U+202E and U+2066 to U+2069) are dropped from anywhere in a list's line, before it's trimmed and composed. Other invisible characters, such as joiners, soft hyphens and U+200B, stay in the word, since a key can type them.
+
+### Hebrew and Arabic rows
+A row always runs left to right in the file's order, so its first key is the leftmost on the tablet. An editor may show a Hebrew or Arabic row reversed. **A picture that looks right there then gives a mirrored keyboard, with no warning.**
+
+To have the editor show the keys in their real order, put a left-to-right mark (U+200E) before each key and after the last. A row may have any number of those marks outside its keys. They take no column, and never change the answer. One inside a key's brackets, or in a `key` or `layer` line, is rejected, and so are all other direction marks.
+
 ## What's proved, and what's tested
+It's proved that touch regions never overlap and stay within the requested size, that every reported tap sequence types exactly its word, and that a layer with no way back is rejected. The table below has the details, and the rest of what's proved.
+
 The proofs hold for every keyboard and word, **as the program has read them**. A misread drawing would still give a wrong report. These jobs are only tested:
 - Reading the options and the files, cutting a file into lines, and dropping a list's direction marks.
 - Reading a drawing: where each key is and what it does, including an accent key's pairs.
@@ -130,4 +175,4 @@ In the table:
 
 **A character that isn't listed as untypable may still be impossible to type.** If ´ and e can both be reached, é is called reachable, even when the layers always put another letter between them. A word that needs it is still reported as impossible.
 
-The tests draw random keyboards of up to five layers, with staggered rows, commands, both kinds of accent key and shared `key` lines. They play the JSON's taps on a pretend tablet, and follow the text's labels as a teacher would. Both reports, and any "no way back" rejection, are compared with a model that tries every tap (src/model.tests). Their regions are widened to every width, and checked pixel by pixel. Drawings and lists are also read with random line endings and byte order marks, and `key` and `layer` lines with every kind of space and with remarks after them. Rows are read with left-to-right marks at random places outside their keys, and lists with direction marks anywhere. Every letter that Unicode can decompose is tried in a pair, and every sign on a dotted circle.
+The tests compare both reports for random keyboards with a slow model that tries every tap (src/model.tests), and play their taps on a pretend tablet. They also check that a file means the same when it's saved or spaced another way, and run the whole command on fixed cases, including the example above. To run the proofs and the tests, use `stet prove --thorough` and then `stet test --thorough --scripts`.

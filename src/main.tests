@@ -688,7 +688,28 @@ test "lost output isn't taken for success" with scenarios {
 const school_drawing: Str = embed "../examples/school.txt"
 const class_list: Str = embed "../examples/class-4.txt"
 
-test "the example in README.md gives the taps that it shows" with scenarios {
+const readme: Str = embed "../README.md"
+const readme_drawing: Str = embed "../examples/small.txt"
+const readme_list: Str = embed "../examples/words.txt"
+
+// README.md has a block of code with just this text.
+fn readme_shows(text: Str) -> Bool {
+  block = text.lines().map(line => "    {line}\n").join("").replace("    \n", "\n")
+  readme.contains("\n\n{block}\n")
+}
+
+test "the example in README.md runs as it's shown" with scenarios {
+  arguments = "examples/small.txt examples/words.txt --size 220x100"
+  run = run_with(
+    [("examples/small.txt", readme_drawing), ("examples/words.txt", readme_list)],
+    arguments,
+  )
+  expect readme_shows(readme_drawing) and readme_shows(readme_list)
+  expect readme_shows("stet build\ntmp/main {arguments}")
+  expect run.exit_code == 1 and readme_shows(run.stdout)
+}
+
+test "the example keyboard types all but one word of its class's list" with scenarios {
   ending = """
     Words in words.txt
       because           [b][e][c][a][u][s][e]

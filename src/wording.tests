@@ -68,6 +68,12 @@ test "a remark after a key's text isn't typed, even if it ends in a quote" {
   }
 }
 
+// README.md gives this as a limit.
+test "a soft hyphen just after the quote does get a remark typed" {
+  expect actions("key [c] types \".com\"\u{ad} # was \".org\"/layer main/[c]")
+    == [[:types(".com\"\u{ad} # was \".org")]]
+}
+
 table Fragment | text: Str {
   quote        | `"`
   hash         | "#"
@@ -294,6 +300,12 @@ test "any letter with parts can be half of a pair, unless NFC splits it, and non
     expect actions(with_pair("{written}x x{written}")) == [[expected]]
     expect actions(with_pair("{parts}x x{parts}")) == [[expected]]
   }
+}
+
+// README.md gives this as a limit.
+test "a letter and a separate dot are a pair, though they look like U+095B" {
+  expect actions(with_pair("\u{91c}\u{93c}"))
+    == [[:changes_last(Map.of_pairs([('\u{91c}', '\u{93c}')]))]]
 }
 
 test "a pair that could be cut in two places is cut at the earlier" {

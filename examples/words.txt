@@ -1,0 +1,3 @@
+baa
+A cab
+bad
